@@ -1,0 +1,25 @@
+# Notes
+
+## Open questions about the spec
+1. **What is "carried over"?** Descendants inherit a problem with no mark at all, so it's taken to
+   mean that the problem was copied into an edition from another one, as by a cherry-pick. A fix
+   that's copied to another line is just one more `fixed` mark, since a fix clears only the edition
+   that it names and that edition's descendants.
+2. **Do parents disagree if one never had the problem and the other has it?** Taken as yes. One that
+   never had it and one where it's fixed agree.
+3. **Which wins when an edition has both a mark and disagreeing parents?** The mark, since "a fix
+   clears the edition it names". The edition is still flagged.
+4. **What does "nearest" mean?** The fewest parent-to-child steps, with all ties. It isn't the first
+   free edition on every line. An edition isn't its own descendant, so it's never in the answer.
+5. **Where does a workaround apply?** It belongs to a notice, and may have marks of its own, which
+   follow the same rules and policy as a notice's.
+
+## Rules that must always hold
+1. A fix clears only the edition that it names and that edition's descendants.
+2. A fix lasts until the problem is brought back: an edition is affected only if a line of descent
+   with no fix on it leads there from where the problem began.
+3. Status comes from the lineage alone, and never from how names sort.
+4. An edition with disagreeing parents follows the declared policy, and is flagged.
+5. The deciding path is a real line of descent, from the mark that decided to the edition.
+6. The nearest free descendants really are descendants and free, and none is nearer or left out.
+7. A workaround is offered only for an edition that its notice affects and that it works for.
