@@ -1,0 +1,97 @@
+// Which edition descends from which. Names are only ever looked up here, and the rules work on
+// positions, so they can't depend on how names sort.
+import graph { Graph }
+import ./refusal { Refusal }
+
+// An edition with no parents starts a line, and one with several is a merge.
+pub data Edition { name: Text, parents: List<Text> = [] }
+
+// An edition's place in a Lineage, which is after those of all its parents.
+pub type Position = Size
+
+pub type Lineage {
+  pub readonly names: List<Text>,
+  pub readonly parents: List<List<Position>>,
+  positions: Map<Text, Position>,
+}
+  claim @parents.size == @names.size
+  claim every at, parents in @parents {
+    every parent in parents { parent < at }
+  }
+  claim every name, at in @positions { at < @names.size and @names[at] == name }
+  claim every at, name in @names { @positions.get(name) == at }
+
+// The editions may come in any order. They keep it, except that parents move ahead of children.
+pub fn Lineage.new(editions: [Edition]) -> Lineage fails Refusal {
+  claim if succeeds {
+    result.names.size == editions.size and every edition in editions { result.records(edition) }
+  }
+
+  var lineage = Lineage { names: [], parents: [], positions: Map() }
+  order = parents_first(editions)
+  for done, index in order {
+    invariant lineage.names.size == done
+    invariant every at in 0..done { lineage.records_at(at, editions[order[at]]) }
+
+    lineage.add(editions[index])
+  }
+
+  lineage
+}
+
+pub fn Lineage.position(self, name: Str) -> Position fails Refusal {
+  claim succeeds == @names.has(name)
+  claim if succeeds { result < @names.size and @names[result] == name }
+
+  @positions.get(name) else fail :unknown_edition(name)
+}
+
+// The edition's parents have to be here already.
+fn Lineage.add(edit self, edition: Edition) fails Refusal {
+  claim if succeeds {
+    @names == old @names + [edition.name]
+      and (old @parents).is_prefix_of(@parents)
+      and @records_at(old @names.size, edition)
+  }
+
+  if @positions.has(edition.name) { fail :duplicate_edition(edition.name) }
+  var parents = List<Position>()
+  for parent in edition.parents { parents.push(@position(parent)) }
+  @positions[edition.name] = @names.size
+  @names.push(edition.name)
+  @parents.push(parents)
+}
+
+// Returns the indexes of the editions, with each one after those of its parents.
+fn parents_first(editions: [Edition]) -> List<u32> fails Refusal {
+  claim if succeeds {
+    result.size == editions.size
+      and result.all(index => index < editions.size)
+      and every index in 0..editions.size { result.has(u32.wrap(index)) and index < 1 << 32 }
+  }
+
+  var indexes = Map<Str, Int>()
+  for index, edition in editions {
+    if indexes.put(edition.name, index) is not none { fail :duplicate_edition(edition.name) }
+  }
+
+  parents = editions.map(edition => edition.parents.map(parent => {
+    indexes.get(parent) else fail Refusal.unknown_parent(edition.name, parent)
+  }))
+
+  Graph.of_lists(parents).reverse_toposort() catch cycle {
+    fail :cycle(cycle.nodes.map(index => editions[index].name))
+  }
+}
+
+// Whether the lineage has this edition, with exactly the parents that it declared.
+pub spec fn Lineage.records(self, edition: Edition) -> Bool {
+  any at in 0..@names.size { @records_at(at, edition) }
+}
+
+spec fn Lineage.records_at(self, at: Int, edition: Edition) -> Bool {
+  0 <= at < @names.size
+    and @names[at] == edition.name
+    and @parents[at].size == edition.parents.size
+    and every index, parent in @parents[at] { @names[parent] == edition.parents[index] }
+}
