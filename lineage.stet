@@ -95,3 +95,11 @@ spec fn Lineage.records_at(self, at: Int, edition: Edition) -> Bool {
     and @parents[at].size == edition.parents.size
     and every index, parent in @parents[at] { @names[parent] == edition.parents[index] }
 }
+
+// Whether an edition is the ancestor itself, or one of its descendants.
+pub spec fn Lineage.is_at_or_below(self, at: Int, ancestor: Int) -> Bool {
+  decreases at
+
+  0 <= at < @parents.size
+    and (at == ancestor or any parent in @parents[at] { @is_at_or_below(parent, ancestor) })
+}
