@@ -1,9 +1,76 @@
 // Decides which notices and workarounds apply to an edition in a branching lineage.
+//
+// Build a Catalog from the editions, the notices and a policy, and then ask it questions.
 
 pub module
 
-import ./lineage
+import ./lineage { Lineage }
 import ./refusal
+import ./rules
+import ./track { Track }
 
 pub type Edition = lineage.Edition
+pub type Mark = rules.Mark
+pub type Policy = rules.Policy
+pub type Status = rules.Status
+pub type Verdict = rules.Verdict
 pub type Refusal = refusal.Refusal
+pub type Fault = refusal.Fault
+
+// The marks may come in any order, and at least one has to be `introduced`.
+pub data Notice { id: Text, summary: Text = "", marks: List<Mark> }
+
+type Entry { notice: Notice, track: Track }
+
+pub type Catalog { lineage: Lineage, pub readonly policy: Policy, entries: Map<Text, Entry> }
+  claim every id, entry in @entries {
+    entry.notice.id == id and entry.track.is_for(@lineage, entry.notice.marks, @policy)
+  }
+
+// Works out every verdict at once, so its time and memory grow with editions times notices.
+pub fn Catalog.new(editions: [Edition], notices: [Notice], policy: Policy) -> Catalog
+    fails Refusal {
+  claim if succeeds { result.policy == policy }
+  claim if succeeds {
+    result.lineage.names.size == editions.size
+      and every edition in editions { result.lineage.records(edition) }
+  }
+
+  claim if succeeds {
+    result.entries.size == notices.size and every notice in notices {
+      result.entries.get(notice.id) is some(entry) and entry.notice == notice
+    }
+  }
+
+  ancestry = Lineage(editions)
+  var entries = Map<Text, Entry>()
+  for notice in notices {
+    if entries.has(notice.id) { fail :duplicate_notice(notice.id) }
+    entries[notice.id] = Entry(ancestry, notice, policy)
+  }
+
+  Catalog { lineage: ancestry, policy, entries }
+}
+
+// The editions' names, in the order that they were given, except that parents come first.
+pub fn Catalog.editions(self) -> [Text] { @lineage.names }
+
+// Says how one notice stands at an edition.
+pub fn Catalog.verdict(self, edition: Str, notice: Str) -> Verdict fails Refusal {
+  claim succeeds == (@lineage.names.has(edition) and @entries.has(notice))
+  claim if succeeds {
+    result == @entries[notice].track.verdicts[@lineage.position(edition)]
+  }
+
+  at = @lineage.position(edition)
+  @entry(notice).track.verdicts[at]
+}
+
+fn Catalog.entry(self, notice: Str) -> read Entry fails Refusal {
+  @entries.get(notice) else fail :unknown_notice(notice)
+}
+
+fn Entry.new(ancestry: Lineage, notice: Notice, policy: Policy) -> Entry fails Refusal {
+  marked = Track(ancestry, notice.marks, policy) catch fault { fail :bad_notice(notice.id, fault) }
+  Entry { notice, track: marked }
+}

@@ -39,11 +39,13 @@ pub fn Lineage.new(editions: [Edition]) -> Lineage fails Refusal {
   lineage
 }
 
+pub fn Lineage.find(self, name: Str) -> Position? { @positions.get(name) }
+
 pub fn Lineage.position(self, name: Str) -> Position fails Refusal {
   claim succeeds == @names.has(name)
   claim if succeeds { result < @names.size and @names[result] == name }
 
-  @positions.get(name) else fail :unknown_edition(name)
+  @find(name) else fail :unknown_edition(name)
 }
 
 // The edition's parents have to be here already.

@@ -6,6 +6,19 @@ pub type Refusal =
   | unknown_parent(edition: Text, parent: Text)
   // Each of these editions has the next as a parent, and the last has the first.
   | cycle(List<Text>)
+  | duplicate_notice(Text)
+  | unknown_notice(Text)
+  | bad_notice(notice: Text, fault: Fault)
+
+// What's wrong with a list of marks. Going on with any of these could call an edition clear when
+// it isn't.
+pub type Fault =
+  | unknown_edition(Text)
+  | never_introduced
+  // The edition is marked both as having the problem and as fixing it.
+  | contradiction(Text)
+  // The problem was carried over from an edition that doesn't have it, under any policy.
+  | nothing_to_carry(to: Text, from: Text)
 
 pub Refusal is Shown {
   fn text(self) -> Text {
@@ -14,6 +27,21 @@ pub Refusal is Shown {
       :unknown_edition(name) => "there is no edition \"{name}\""
       :unknown_parent(edition, parent) => "edition \"{edition}\" has an unknown parent \"{parent}\""
       :cycle(names) => "these editions descend from themselves: {names.join(", ")}"
+      :duplicate_notice(id) => "notice \"{id}\" is declared twice"
+      :unknown_notice(id) => "there is no notice \"{id}\""
+      :bad_notice(id, fault) => "notice \"{id}\" {fault}"
+    }
+  }
+}
+
+pub Fault is Shown {
+  fn text(self) -> Text {
+    match self {
+      :unknown_edition(name) => "names an unknown edition \"{name}\""
+      :never_introduced => "doesn't say where it was introduced"
+      :contradiction(name) => "both begins and ends at \"{name}\""
+      :nothing_to_carry(to, from) =>
+        "is carried to \"{to}\" from \"{from}\", where it doesn't apply"
     }
   }
 }

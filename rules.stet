@@ -34,6 +34,12 @@ pub data Verdict {
 
 pub fn Verdict.applies(self) -> Bool { @status == :applies }
 
+pub fn Mark.edition(self) -> Str {
+  match self {
+    :introduced(name) | :fixed(name) | :reintroduced(name) | :carried_over(name, _) => name
+  }
+}
+
 pub fn Mark.status(self) -> Status {
   match self {
     :introduced(_) | :reintroduced(_) | :carried_over(_, _) => :applies
