@@ -4,7 +4,7 @@
 
 pub module
 
-import ./lineage { Lineage }
+import ./lineage { Lineage, Position }
 import ./refusal
 import ./rules
 import ./track { Track }
@@ -19,6 +19,36 @@ pub type Fault = refusal.Fault
 
 // The marks may come in any order, and at least one has to be `introduced`.
 pub data Notice { id: Text, summary: Text = "", marks: List<Mark> }
+
+// Why a verdict is what it is.
+pub data Explanation {
+  verdict: Verdict,
+  // The mark that decided. If the status is `absent`, there's none.
+  mark: Mark?,
+  // From the mark's edition, or else one with no parents, down to the edition that was asked about.
+  path: List<Step>,
+}
+
+pub data Step { edition: Text, parents_disagree: Bool }
+
+// Prints as in `introduced at 1.1 -> 2.0 -> 3.0 (parents disagree)`.
+pub Explanation is Shown {
+  fn text(self) -> Text {
+    steps = @path.map(step => {
+      step.edition + if step.parents_disagree { " (parents disagree)" } else { "" }
+    })
+
+    cause = match @mark {
+      none => "absent from"
+      some(:introduced(_)) => "introduced at"
+      some(:fixed(_)) => "fixed at"
+      some(:reintroduced(_)) => "reintroduced at"
+      some(:carried_over(_, from)) => "carried over from {from} to"
+    }
+
+    "{cause} {steps.join(" -> ")}"
+  }
+}
 
 type Entry { notice: Notice, track: Track }
 
@@ -66,6 +96,32 @@ pub fn Catalog.verdict(self, edition: Str, notice: Str) -> Verdict fails Refusal
   @entry(notice).track.verdicts[at]
 }
 
+// Shows the path that decided how a notice stands at an edition, whether or not it applies.
+pub fn Catalog.explain(self, edition: Str, notice: Str) -> Explanation fails Refusal {
+  claim succeeds == (@lineage.names.has(edition) and @entries.has(notice))
+  claim if succeeds {
+    explains(result, @lineage, @entries[notice].track, @lineage.position(edition))
+  }
+
+  at = @lineage.position(edition)
+  @explanation(@entry(notice).track, at)
+}
+
+fn Catalog.explanation(self, marked: Track, end: Position) -> Explanation {
+  proved require end < @lineage.names.size
+  proved require rules.follows_rules(@lineage, marked.marks, @policy, marked.verdicts)
+  claim explains(result, @lineage, marked, end)
+
+  path = marked.deciding_path(@lineage, end)
+  Explanation {
+    verdict: marked.verdicts[end],
+    mark: marked.marks.get(path[0]),
+    path: path.map(at => {
+      Step { edition: @lineage.names[at], parents_disagree: marked.verdicts[at].parents_disagree }
+    }),
+  }
+}
+
 fn Catalog.entry(self, notice: Str) -> read Entry fails Refusal {
   @entries.get(notice) else fail :unknown_notice(notice)
 }
@@ -73,4 +129,22 @@ fn Catalog.entry(self, notice: Str) -> read Entry fails Refusal {
 fn Entry.new(ancestry: Lineage, notice: Notice, policy: Policy) -> Entry fails Refusal {
   marked = Track(ancestry, notice.marks, policy) catch fault { fail :bad_notice(notice.id, fault) }
   Entry { notice, track: marked }
+}
+
+// Whether an explanation spells out a deciding path, with that path's mark and flags.
+spec fn explains(
+  explanation: Explanation,
+  ancestry: Lineage,
+  marked: Track,
+  end: Position,
+) -> Bool {
+  explanation.verdict == marked.verdicts[end] and any path: List<Position> {
+    marked.is_deciding_path(ancestry, path, end)
+      and explanation.mark == marked.marks.get(path[0])
+      and explanation.path.size == path.size
+      and every index, step in explanation.path {
+        step.edition == ancestry.names[path[index]]
+          and step.parents_disagree == marked.verdicts[path[index]].parents_disagree
+      }
+  }
 }

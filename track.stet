@@ -22,6 +22,35 @@ pub fn Track.new(lineage: Lineage, marks: [Mark], policy: Policy) -> Track fails
   Track { marks: placed, verdicts }
 }
 
+// Returns the editions that handed a status down to this one, oldest first. Where several parents
+// have that status, it takes the one that's listed first.
+pub fn Track.deciding_path(self, lineage: Lineage, end: Position) -> List<Position> {
+  proved require end < @verdicts.size
+  proved require any policy: Policy { follows_rules(lineage, @marks, policy, @verdicts) }
+  claim @is_deciding_path(lineage, result, end)
+
+  var path: List<Position> = [end], at = end
+  while not @marks.has(at) and not lineage.parents[at].is_empty() {
+    invariant at <= end and path.size > 0 and path[0] == end and path[path.size - 1] == at
+    invariant every step in path {
+      step <= end and @verdicts[step].status == @verdicts[end].status
+    }
+
+    invariant every step in 1..path.size {
+      lineage.parents[path[step - 1]].has(path[step]) and not @marks.has(path[step - 1])
+    }
+
+    decreases at
+
+    status = @verdicts[at].status
+    at = lineage.parents[at].first_where(parent => @verdicts[parent].status == status)
+      else panic("an edition with no mark has the status of one of its parents")
+    path.push(at)
+  }
+
+  path.reversed()
+}
+
 // Where several marks on one edition agree, the first stands for them all.
 fn place(lineage: Lineage, marks: [Mark]) -> Map<Position, Mark> fails Fault {
   claim if succeeds { are_placed(lineage, marks, result) }
@@ -44,6 +73,23 @@ fn locate(lineage: Lineage, name: Str) -> Position fails Fault {
 // Whether this is what the rules make of these marks.
 pub spec fn Track.is_for(self, lineage: Lineage, marks: [Mark], policy: Policy) -> Bool {
   are_placed(lineage, marks, @marks) and follows_rules(lineage, @marks, policy, @verdicts)
+}
+
+// The path starts at a mark, or at an edition with no parents. From there it goes from parent to
+// child until the end, with the same status all the way and past no other mark.
+pub spec fn Track.is_deciding_path(
+  self,
+  lineage: Lineage,
+  path: [Position],
+  end: Position,
+) -> Bool {
+  path.size > 0
+    and path[path.size - 1] == end
+    and (every at in path { at <= end and @verdicts[at].status == @verdicts[end].status })
+    and (@marks.has(path[0]) or lineage.parents[path[0]].is_empty())
+    and every step in 1..path.size {
+      lineage.parents[path[step]].has(path[step - 1]) and not @marks.has(path[step])
+    }
 }
 
 // No mark is made up or misplaced, and each one that was given takes effect at its edition.
