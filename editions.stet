@@ -20,6 +20,16 @@ pub type Fault = refusal.Fault
 // The marks may come in any order, and at least one has to be `introduced`.
 pub data Notice { id: Text, summary: Text = "", marks: List<Mark> }
 
+// All that concerns one edition. Both lists are in the order that the notices were given.
+pub data Report {
+  affecting: List<Finding>,
+  // These include the notices that don't apply, so that a policy never clears one silently.
+  flags: List<Flag>,
+}
+
+pub data Finding { notice: Text, summary: Text, verdict: Verdict }
+pub data Flag { notice: Text, verdict: Verdict }
+
 // Why a verdict is what it is.
 pub data Explanation {
   verdict: Verdict,
@@ -94,6 +104,39 @@ pub fn Catalog.verdict(self, edition: Str, notice: Str) -> Verdict fails Refusal
 
   at = @lineage.position(edition)
   @entry(notice).track.verdicts[at]
+}
+
+// Says which notices affect an edition, and where its ancestry disagrees.
+pub fn Catalog.report(self, edition: Str) -> Report fails Refusal {
+  claim succeeds == @lineage.names.has(edition)
+  claim if succeeds {
+    every finding in result.affecting {
+      finding.verdict.status == :applies
+        and @entries.get(finding.notice) is some(entry)
+        and finding.verdict == entry.track.verdicts[@lineage.position(edition)]
+    }
+  }
+
+  claim if succeeds {
+    every id, entry in @entries {
+      verdict = entry.track.verdicts[@lineage.position(edition)]
+      (verdict.status != :applies or result.affecting.any(finding => finding.notice == id))
+        and (not (verdict.parents_disagree or verdict.depends_on_policy)
+          or result.flags.has(Flag { notice: id, verdict }))
+    }
+  }
+
+  at = @lineage.position(edition)
+  var report = Report { affecting: [], flags: [] }
+  for id, entry in @entries {
+    verdict = entry.track.verdicts[at]
+    if verdict.is_flagged() { report.flags.push(Flag { notice: id, verdict }) }
+    if verdict.applies() {
+      report.affecting.push(Finding { notice: id, summary: entry.notice.summary, verdict })
+    }
+  }
+
+  report
 }
 
 // Shows the path that decided how a notice stands at an edition, whether or not it applies.

@@ -34,6 +34,9 @@ pub data Verdict {
 
 pub fn Verdict.applies(self) -> Bool { @status == :applies }
 
+// Whether a person should take a look, whichever way it came out.
+pub fn Verdict.is_flagged(self) -> Bool { @parents_disagree or @depends_on_policy }
+
 pub fn Mark.edition(self) -> Str {
   match self {
     :introduced(name) | :fixed(name) | :reintroduced(name) | :carried_over(name, _) => name
