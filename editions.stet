@@ -4,21 +4,23 @@
 
 pub module
 
+import ./entry { Entry }
 import ./lineage { Lineage, Position }
 import ./refusal
 import ./rules
 import ./track { Track }
 
 pub type Edition = lineage.Edition
+pub type Notice = entry.Notice
+pub type Workaround = entry.Workaround
 pub type Mark = rules.Mark
 pub type Policy = rules.Policy
 pub type Status = rules.Status
 pub type Verdict = rules.Verdict
+pub type Advice = entry.Advice
+pub type Flag = entry.Flag
 pub type Refusal = refusal.Refusal
 pub type Fault = refusal.Fault
-
-// The marks may come in any order, and at least one has to be `introduced`.
-pub data Notice { id: Text, summary: Text = "", marks: List<Mark> }
 
 // All that concerns one edition. Both lists are in the order that the notices were given.
 pub data Report {
@@ -27,8 +29,7 @@ pub data Report {
   flags: List<Flag>,
 }
 
-pub data Finding { notice: Text, summary: Text, verdict: Verdict }
-pub data Flag { notice: Text, verdict: Verdict }
+pub data Finding { notice: Text, summary: Text, verdict: Verdict, workarounds: List<Advice> }
 
 // Why a verdict is what it is.
 pub data Explanation {
@@ -60,12 +61,8 @@ pub Explanation is Shown {
   }
 }
 
-type Entry { notice: Notice, track: Track }
-
 pub type Catalog { lineage: Lineage, pub readonly policy: Policy, entries: Map<Text, Entry> }
-  claim every id, entry in @entries {
-    entry.notice.id == id and entry.track.is_for(@lineage, entry.notice.marks, @policy)
-  }
+  claim every id, entry in @entries { entry.notice.id == id and entry.is_for(@lineage, @policy) }
 
 // Works out every verdict at once, so its time and memory grow with editions times notices.
 pub fn Catalog.new(editions: [Edition], notices: [Notice], policy: Policy) -> Catalog
@@ -106,7 +103,7 @@ pub fn Catalog.verdict(self, edition: Str, notice: Str) -> Verdict fails Refusal
   @entry(notice).track.verdicts[at]
 }
 
-// Says which notices affect an edition, and where its ancestry disagrees.
+// Says which notices affect an edition, how to work around them, and where its ancestry disagrees.
 pub fn Catalog.report(self, edition: Str) -> Report fails Refusal {
   claim succeeds == @lineage.names.has(edition)
   claim if succeeds {
@@ -114,6 +111,7 @@ pub fn Catalog.report(self, edition: Str) -> Report fails Refusal {
       finding.verdict.status == :applies
         and @entries.get(finding.notice) is some(entry)
         and finding.verdict == entry.track.verdicts[@lineage.position(edition)]
+        and finding.workarounds == entry.advice(@lineage.position(edition))
     }
   }
 
@@ -130,9 +128,14 @@ pub fn Catalog.report(self, edition: Str) -> Report fails Refusal {
   var report = Report { affecting: [], flags: [] }
   for id, entry in @entries {
     verdict = entry.track.verdicts[at]
-    if verdict.is_flagged() { report.flags.push(Flag { notice: id, verdict }) }
+    report.flags.append(entry.flags(at))
     if verdict.applies() {
-      report.affecting.push(Finding { notice: id, summary: entry.notice.summary, verdict })
+      report.affecting.push(Finding {
+        notice: id,
+        summary: entry.notice.summary,
+        verdict,
+        workarounds: entry.advice(at),
+      })
     }
   }
 
@@ -148,6 +151,17 @@ pub fn Catalog.explain(self, edition: Str, notice: Str) -> Explanation fails Ref
 
   at = @lineage.position(edition)
   @explanation(@entry(notice).track, at)
+}
+
+// Shows the path that decided whether a workaround works at an edition. If it has marks of its own,
+// this goes by those alone, even where its notice doesn't apply.
+pub fn Catalog.explain_workaround(self, edition: Str, notice: Str, workaround: Str) -> Explanation
+    fails Refusal {
+  at = @lineage.position(edition)
+  entry = @entry(notice)
+  index = entry.notice.workarounds.find_where(other => other.id == workaround)
+    else fail :unknown_workaround(notice, workaround)
+  @explanation(entry.workaround_track(index), at)
 }
 
 fn Catalog.explanation(self, marked: Track, end: Position) -> Explanation {
@@ -167,11 +181,6 @@ fn Catalog.explanation(self, marked: Track, end: Position) -> Explanation {
 
 fn Catalog.entry(self, notice: Str) -> read Entry fails Refusal {
   @entries.get(notice) else fail :unknown_notice(notice)
-}
-
-fn Entry.new(ancestry: Lineage, notice: Notice, policy: Policy) -> Entry fails Refusal {
-  marked = Track(ancestry, notice.marks, policy) catch fault { fail :bad_notice(notice.id, fault) }
-  Entry { notice, track: marked }
 }
 
 // Whether an explanation spells out a deciding path, with that path's mark and flags.

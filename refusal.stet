@@ -9,6 +9,9 @@ pub type Refusal =
   | duplicate_notice(Text)
   | unknown_notice(Text)
   | bad_notice(notice: Text, fault: Fault)
+  | duplicate_workaround(notice: Text, workaround: Text)
+  | unknown_workaround(notice: Text, workaround: Text)
+  | bad_workaround(notice: Text, workaround: Text, fault: Fault)
 
 // What's wrong with a list of marks. Going on with any of these could call an edition clear when
 // it isn't.
@@ -30,6 +33,9 @@ pub Refusal is Shown {
       :duplicate_notice(id) => "notice \"{id}\" is declared twice"
       :unknown_notice(id) => "there is no notice \"{id}\""
       :bad_notice(id, fault) => "notice \"{id}\" {fault}"
+      :duplicate_workaround(notice, id) => "notice \"{notice}\" has two workarounds \"{id}\""
+      :unknown_workaround(notice, id) => "notice \"{notice}\" has no workaround \"{id}\""
+      :bad_workaround(notice, id, fault) => "workaround \"{id}\" of notice \"{notice}\" {fault}"
     }
   }
 }

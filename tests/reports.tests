@@ -12,8 +12,8 @@ test "a report lists the notices that apply, in the order they were given" {
   verdict = Verdict { status: :applies, parents_disagree: false, depends_on_policy: false }
   expect Catalog(family(), notices, :any_parent).report("2.1") == Report {
     affecting: [
-      Finding { notice: "z", summary: "The seal leaks", verdict },
-      Finding { notice: "a", summary: "", verdict },
+      Finding { notice: "z", summary: "The seal leaks", verdict, workarounds: [] },
+      Finding { notice: "a", summary: "", verdict, workarounds: [] },
     ],
     flags: [],
   }

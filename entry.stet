@@ -1,0 +1,115 @@
+// A notice and its workarounds, with the verdicts on them all.
+import ./lineage { Lineage, Position }
+import ./refusal { Refusal }
+import ./rules { Mark, Policy, Verdict }
+import ./track { Track }
+
+// The marks may come in any order, and at least one has to be `introduced`.
+pub data Notice {
+  id: Text,
+  summary: Text = "",
+  marks: List<Mark>,
+  workarounds: List<Workaround> = [],
+}
+
+// With no marks, a workaround applies wherever its notice does. Marks narrow that: it's
+// `introduced` where it starts to work, and `fixed` where it stops.
+pub data Workaround { id: Text, text: Text = "", marks: List<Mark> = [] }
+
+// A workaround that applies to an edition. One with no marks has its notice's verdict.
+pub data Advice { workaround: Text, text: Text, verdict: Verdict }
+
+// A verdict that a person should take a look at. It's on the notice itself if workaround is none.
+pub data Flag { notice: Text, workaround: Text? = none, verdict: Verdict }
+
+pub type Entry {
+  pub readonly notice: Notice,
+  pub readonly track: Track,
+  // One for each of the notice's workarounds, which is none if that has no marks.
+  pub readonly own_tracks: List<Track?>,
+}
+  claim @own_tracks.size == @notice.workarounds.size
+
+pub fn Entry.new(lineage: Lineage, notice: Notice, policy: Policy) -> Entry fails Refusal {
+  claim if succeeds { result.notice == notice and result.is_for(lineage, policy) }
+
+  track = Track(lineage, notice.marks, policy) catch fault { fail :bad_notice(notice.id, fault) }
+  var own_tracks = List<Track?>(), ids = Set<Str>()
+  for workaround in notice.workarounds {
+    if ids.has(workaround.id) { fail :duplicate_workaround(notice.id, workaround.id) }
+    ids.add(workaround.id)
+    if workaround.marks.is_empty() {
+      own_tracks.push(none)
+      continue
+    }
+
+    own_tracks.push(Track(lineage, workaround.marks, policy) catch fault {
+      fail :bad_workaround(notice.id, workaround.id, fault)
+    })
+  }
+
+  Entry { notice, track, own_tracks }
+}
+
+// Returns the track that decides the workaround at this index.
+pub fn Entry.workaround_track(self, index: Size) -> read Track {
+  if @own_tracks[index] is some(own) { own } else { @track }
+}
+
+// Returns the workarounds that work at an edition, which only matter if the notice applies there.
+pub fn Entry.advice(self, at: Position) -> List<Advice> {
+  claim every advice in result { @is_sound(advice, at) }
+  claim every index, workaround in @notice.workarounds {
+    (@own_tracks[index] else @track).verdicts[at].status != :applies
+      or result.any(advice => advice.workaround == workaround.id)
+  }
+
+  var found = List<Advice>()
+  for index, workaround in @notice.workarounds {
+    verdict = @workaround_track(index).verdicts[at]
+    if verdict.applies() {
+      found.push(Advice { workaround: workaround.id, text: workaround.text, verdict })
+    }
+  }
+
+  found
+}
+
+// Returns the notice's flag at an edition, if it has one, and if it applies, its workarounds'
+// flags.
+pub fn Entry.flags(self, at: Position) -> List<Flag> {
+  claim if @track.verdicts[at].parents_disagree or @track.verdicts[at].depends_on_policy {
+    result.has(Flag { notice: @notice.id, verdict: @track.verdicts[at] })
+  }
+
+  var found = List<Flag>()
+  verdict = @track.verdicts[at]
+  if verdict.is_flagged() { found.push(Flag { notice: @notice.id, verdict }) }
+  if not verdict.applies() { return found }
+  for index, workaround in @notice.workarounds {
+    if @own_tracks[index] is some(own) and own.verdicts[at].is_flagged() {
+      found.push(Flag { notice: @notice.id, workaround: workaround.id, verdict: own.verdicts[at] })
+    }
+  }
+
+  found
+}
+
+// Whether each track is what the rules make of its marks.
+pub spec fn Entry.is_for(self, lineage: Lineage, policy: Policy) -> Bool {
+  @track.is_for(lineage, @notice.marks, policy) and every index, workaround in @notice.workarounds {
+    match @own_tracks[index] {
+      some(own) => own.is_for(lineage, workaround.marks, policy)
+      none => workaround.marks.is_empty()
+    }
+  }
+}
+
+// Whether the advice is one of this notice's workarounds, and works at the edition.
+pub spec fn Entry.is_sound(self, advice: Advice, at: Position) -> Bool {
+  advice.verdict.status == :applies and any index, workaround in @notice.workarounds {
+    advice.workaround == workaround.id
+      and advice.text == workaround.text
+      and (@own_tracks[index] else @track).verdicts.get(at) == advice.verdict
+  }
+}

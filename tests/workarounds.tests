@@ -1,0 +1,56 @@
+import editions { Catalog, Flag, Notice, Policy, Verdict, Workaround }
+import ./samples { family }
+
+// The leak is in 1.1 and all that comes after it, except for 1.3.
+fn with_workarounds(workarounds: List<Workaround>, policy: Policy = :any_parent) -> Catalog {
+  leak = Notice { id: "leak", marks: [:introduced("1.1"), :fixed("1.3")], workarounds }
+  Catalog(family(), [leak], policy)
+}
+
+fn offered(catalog: Catalog, edition: Str) -> List<Text> {
+  catalog.report(edition).affecting
+    .flat_map(finding => { finding.workarounds.map(advice => advice.workaround) })
+}
+
+fn tape() -> Workaround { Workaround { id: "tape", text: "Tape the seam" } }
+
+// This one works from 1.0 on, and stops working at 2.1.
+fn clamp() -> Workaround {
+  Workaround { id: "clamp", marks: [:introduced("1.0"), :fixed("2.1")] }
+}
+
+test "a workaround is offered where it works and its notice applies" {
+  catalog = with_workarounds([tape(), clamp()])
+  expect offered(catalog, "2.0") == ["tape", "clamp"]
+  expect offered(catalog, "2.1") == ["tape"]
+  expect offered(catalog, each("1.0", "1.3", "lite-1")).is_empty()
+  expect catalog.report("2.1").affecting[0].workarounds[0].text == "Tape the seam"
+}
+
+test "a workaround on which parents disagree follows the policy, and is flagged either way" {
+  policy = each(Policy.all)
+  catalog = with_workarounds([tape(), clamp()], policy)
+  is_offered = policy == :any_parent
+  expect offered(catalog, "3.0").has("clamp") == is_offered
+  verdict = Verdict {
+    status: if is_offered { :applies } else { :fixed },
+    parents_disagree: true,
+    depends_on_policy: true,
+  }
+
+  expect catalog.report("3.0").flags == [Flag { notice: "leak", workaround: "clamp", verdict }]
+}
+
+test "a workaround has a deciding path of its own, or else its notice's" {
+  catalog = with_workarounds([tape(), clamp()])
+  expect "{catalog.explain_workaround("2.0", "leak", "clamp")}" == "introduced at 1.0 -> 1.1 -> 2.0"
+  expect catalog.explain_workaround("2.0", "leak", "tape") == catalog.explain("2.0", "leak")
+  expect catalog.explain_workaround("2.0", "leak", "glue") fails :unknown_workaround("leak", "glue")
+}
+
+test "workarounds are checked as notices are" {
+  expect with_workarounds([tape(), tape()]) fails :duplicate_workaround("leak", "tape")
+  expect with_workarounds([
+    Workaround { id: "glue", marks: [:fixed("2.0")] },
+  ]) fails :bad_workaround("leak", "glue", :never_introduced)
+}
