@@ -4,6 +4,7 @@
 
 pub module
 
+import ./descent
 import ./entry { Entry }
 import ./lineage { Lineage, Position }
 import ./refusal
@@ -30,6 +31,15 @@ pub data Report {
 }
 
 pub data Finding { notice: Text, summary: Text, verdict: Verdict, workarounds: List<Advice> }
+
+// A descendant that none of the chosen notices affects.
+pub data FreeEdition {
+  edition: Text,
+  // The fewest steps from parent to child that lead to it.
+  steps: Size,
+  // Under some other policy, one of the chosen notices would affect it.
+  depends_on_policy: Bool,
+}
 
 // Why a verdict is what it is.
 pub data Explanation {
@@ -164,6 +174,61 @@ pub fn Catalog.explain_workaround(self, edition: Str, notice: Str, workaround: S
   @explanation(entry.workaround_track(index), at)
 }
 
+// Finds the descendants that none of these notices affects, and returns all those that are the
+// fewest steps away, in the order of `editions()`. The edition itself is never among them.
+pub fn Catalog.nearest_free(self, edition: Str, notices: [Text]) -> List<FreeEdition>
+    fails Refusal {
+  claim succeeds == (@lineage.names.has(edition) and notices.all(id => @entries.has(id)))
+
+  // Each answer is a free descendant, and says how far away it is.
+  claim if succeeds {
+    steps = descent.steps_from(@lineage, @lineage.position(edition))
+    every found in result {
+      any at, name in @lineage.names {
+        found.edition == name
+          and steps[at] == found.steps
+          and found.steps > 0
+          and @is_free(at, notices)
+          and found.depends_on_policy == @rests_on_policy(at, notices)
+      }
+    }
+  }
+
+  // Every other free descendant is further away.
+  claim if succeeds {
+    steps = descent.steps_from(@lineage, @lineage.position(edition))
+    every at, name in @lineage.names {
+      if steps[at] is some(count) and count > 0 and @is_free(at, notices) {
+        result.size > 0 and every found in result {
+          found.steps < count or (found.steps == count and result.any(tie => tie.edition == name))
+        }
+      }
+    }
+  }
+
+  steps = descent.steps_from(@lineage, @lineage.position(edition))
+  var is_free = List.filled(steps.size, true), is_doubtful = List.filled(steps.size, false)
+  for done, id in notices {
+    invariant is_free.size == steps.size and is_doubtful.size == steps.size
+    invariant notices[..done].all(other => @entries.has(other))
+    invariant every at in 0..steps.size {
+      is_free[at] == @is_free(at, notices[..done])
+        and is_doubtful[at] == @rests_on_policy(at, notices[..done])
+    }
+
+    for at, verdict in @entry(id).track.verdicts {
+      if verdict.applies() { is_free[at] = false }
+      if verdict.depends_on_policy { is_doubtful[at] = true }
+    }
+  }
+
+  descent.nearest(steps, is_free).map(at => FreeEdition {
+    edition: @lineage.names[at],
+    steps: steps[at] else panic("only descendants are nearest"),
+    depends_on_policy: is_doubtful[at],
+  })
+}
+
 fn Catalog.explanation(self, marked: Track, end: Position) -> Explanation {
   proved require end < @lineage.names.size
   proved require rules.follows_rules(@lineage, marked.marks, @policy, marked.verdicts)
@@ -198,5 +263,21 @@ spec fn explains(
         step.edition == ancestry.names[path[index]]
           and step.parents_disagree == marked.verdicts[path[index]].parents_disagree
       }
+  }
+}
+
+spec fn Catalog.is_free(self, at: Int, notices: [Text]) -> Bool {
+  every id in notices {
+    @entries.get(id) is some(entry)
+      and entry.track.verdicts.get(at) is some(verdict)
+      and verdict.status != :applies
+  }
+}
+
+spec fn Catalog.rests_on_policy(self, at: Int, notices: [Text]) -> Bool {
+  any id in notices {
+    @entries.get(id) is some(entry)
+      and entry.track.verdicts.get(at) is some(verdict)
+      and verdict.depends_on_policy
   }
 }

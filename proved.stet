@@ -1,5 +1,6 @@
 // Laws about whole lineages, worded as the harm that must never happen. They hold for any verdicts
 // that follow the rules, as those in a Catalog do. Nothing imports this file.
+import ./descent { are_fewest_steps }
 import ./lineage { Lineage, Position }
 import ./rules { Mark, Policy, Verdict, follows_rules }
 
@@ -85,5 +86,39 @@ pub proof fn no_policy_decides_unnoticed(
     verdicts[parent].status == others[parent].status
   } by {
     no_policy_decides_unnoticed(lineage, marks, policy, verdicts, other_policy, others, parent)
+  }
+}
+
+// Whether a line of descent of exactly this many steps leads from start down to an edition.
+pub spec fn has_line(lineage: Lineage, start: Position, at: Position, length: Int) -> Bool {
+  decreases at
+
+  if at >= lineage.parents.size { return false }
+  if at == start { return length == 0 }
+  any parent in lineage.parents[at] { has_line(lineage, start, parent, length - 1) }
+}
+
+// The steps that "nearest" goes by are those of a real line of descent, and no line is shorter.
+pub proof fn steps_measure_a_shortest_line(
+  lineage: Lineage,
+  start: Position,
+  steps: [Size?],
+  at: Position,
+  length: Int,
+) {
+  require are_fewest_steps(lineage, start, steps) and at < steps.size
+  claim if steps[at] is some(count) and count == length { has_line(lineage, start, at, length) }
+  claim if has_line(lineage, start, at, length) { steps[at] is some(count) and count <= length }
+  decreases at
+
+  prove every parent in lineage.parents[at] {
+    (if steps[parent] is some(count) and count == length - 1 {
+      has_line(lineage, start, parent, length - 1)
+    })
+      and if has_line(lineage, start, parent, length - 1) {
+        steps[parent] is some(count) and count <= length - 1
+      }
+  } by {
+    steps_measure_a_shortest_line(lineage, start, steps, parent, length - 1)
   }
 }

@@ -1,0 +1,95 @@
+// How far below an edition its descendants are.
+import ./lineage { Lineage, Position }
+
+// Returns the fewest steps from start down to each edition, or none where there's no way.
+pub fn steps_from(lineage: Lineage, start: Position) -> List<Size?> {
+  claim are_fewest_steps(lineage, start, result)
+
+  // Parents come first, so one pass is enough.
+  var steps = List<Size?>()
+  for at, parents in lineage.parents {
+    invariant steps.size == at
+    invariant every done in 0..at { is_fewest(lineage.parents[done], start, steps, done) }
+
+    steps.push(if at == start { 0 } else { steps_through(parents, steps) })
+  }
+
+  steps
+}
+
+fn steps_through(parents: [Position], steps: [Size?]) -> Size? {
+  proved require every parent in parents { parent < steps.size }
+  claim is_one_past_nearest(result, parents, steps)
+
+  var fewest: Size? = none
+  for done, parent in parents {
+    invariant is_one_past_nearest(fewest, parents[..done], steps)
+
+    above = steps[parent] else continue
+    if fewest is some(best) and best <= above + 1 { continue }
+    fewest = above + 1
+  }
+
+  fewest
+}
+
+// Returns the wanted descendants that are the fewest steps away. Start itself, at no steps, isn't
+// one.
+pub fn nearest(steps: [Size?], is_wanted: [Bool]) -> List<Position> {
+  require steps.size == is_wanted.size
+  claim every at in result {
+    at < steps.size and is_wanted[at] and steps[at] is some(count) and count > 0
+  }
+
+  claim every at in 0..steps.size {
+    if is_wanted[at] and steps[at] is some(count) and count > 0 {
+      result.size > 0 and every found in result {
+        steps[found] is some(best) and (best < count or (best == count and result.has(at)))
+      }
+    }
+  }
+
+  var found = List<Position>(), best = 0
+  for at, distance in steps {
+    invariant every other in found {
+      other < at and is_wanted[other] and steps[other] == best and best > 0
+    }
+
+    invariant every other in 0..at {
+      if is_wanted[other] and steps[other] is some(count) and count > 0 {
+        found.size > 0 and (best < count or (best == count and found.has(other)))
+      }
+    }
+
+    count = distance else continue
+    if count == 0 or not is_wanted[at] { continue }
+    if found.is_empty() or count < best {
+      found.clear()
+      best = count
+    }
+
+    if count == best { found.push(at) }
+  }
+
+  found
+}
+
+// proved.stet shows that this makes each count the length of a shortest line of descent.
+pub spec fn are_fewest_steps(lineage: Lineage, start: Position, steps: [Size?]) -> Bool {
+  steps.size == lineage.parents.size
+    and every at, parents in lineage.parents { is_fewest(parents, start, steps, at) }
+}
+
+pub spec fn is_fewest(parents: [Position], start: Position, steps: [Size?], at: Int) -> Bool {
+  0 <= at < steps.size
+    and if at == start { steps[at] == 0 } else { is_one_past_nearest(steps[at], parents, steps) }
+}
+
+pub spec fn is_one_past_nearest(count: Size?, parents: [Position], steps: [Size?]) -> Bool {
+  if any parent in parents { parent >= steps.size } { return false }
+  own = count else return every parent in parents { steps[parent] is none }
+  (any parent in parents { steps[parent] is some(above) and own == above + 1 })
+    and every parent in parents {
+      if steps[parent] is some(above) { own <= above + 1 }
+    }
+}
