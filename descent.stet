@@ -8,7 +8,10 @@ pub fn steps_from(lineage: Lineage, start: Position) -> List<Size?> {
   // Parents come first, so one pass is enough.
   var steps = List<Size?>()
   for at, parents in lineage.parents {
-    invariant steps.size == at
+    invariant steps.size == at and every step in steps {
+      if step is some(count) { count < at }
+    }
+
     invariant every done in 0..at { is_fewest(lineage.parents[done], start, steps, done) }
 
     steps.push(if at == start { 0 } else { steps_through(parents, steps) })
@@ -19,6 +22,10 @@ pub fn steps_from(lineage: Lineage, start: Position) -> List<Size?> {
 
 fn steps_through(parents: [Position], steps: [Size?]) -> Size? {
   proved require every parent in parents { parent < steps.size }
+  proved require every step in steps {
+    if step is some(count) { count < steps.size }
+  }
+
   claim is_one_past_nearest(result, parents, steps)
 
   var fewest: Size? = none

@@ -4,6 +4,8 @@
 
 pub module
 
+must only panic explicitly
+
 import ./descent
 import ./entry { Entry }
 import ./lineage { Lineage, Position }
@@ -167,6 +169,19 @@ pub fn Catalog.explain(self, edition: Str, notice: Str) -> Explanation fails Ref
 // this goes by those alone, even where its notice doesn't apply.
 pub fn Catalog.explain_workaround(self, edition: Str, notice: Str, workaround: Str) -> Explanation
     fails Refusal {
+  claim if succeeds {
+    entry = @entries[notice]
+    any index, other in entry.notice.workarounds {
+      other.id == workaround
+        and explains(
+          result,
+          @lineage,
+          entry.own_tracks[index] else entry.track,
+          @lineage.position(edition),
+        )
+    }
+  }
+
   at = @lineage.position(edition)
   entry = @entry(notice)
   index = entry.notice.workarounds.find_where(other => other.id == workaround)

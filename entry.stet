@@ -29,6 +29,9 @@ pub type Entry {
   pub readonly own_tracks: List<Track?>,
 }
   claim @own_tracks.size == @notice.workarounds.size
+  claim every slot in @own_tracks {
+    if slot is some(own) { own.verdicts.size == @track.verdicts.size }
+  }
 
 pub fn Entry.new(lineage: Lineage, notice: Notice, policy: Policy) -> Entry fails Refusal {
   claim if succeeds { result.notice == notice and result.is_for(lineage, policy) }
@@ -53,11 +56,14 @@ pub fn Entry.new(lineage: Lineage, notice: Notice, policy: Policy) -> Entry fail
 
 // Returns the track that decides the workaround at this index.
 pub fn Entry.workaround_track(self, index: Size) -> read Track {
+  require index < @own_tracks.size
+
   if @own_tracks[index] is some(own) { own } else { @track }
 }
 
 // Returns the workarounds that work at an edition, which only matter if the notice applies there.
 pub fn Entry.advice(self, at: Position) -> List<Advice> {
+  require at < @track.verdicts.size
   claim every advice in result { @is_sound(advice, at) }
   claim every index, workaround in @notice.workarounds {
     (@own_tracks[index] else @track).verdicts[at].status != :applies
@@ -78,6 +84,7 @@ pub fn Entry.advice(self, at: Position) -> List<Advice> {
 // Returns the notice's flag at an edition, if it has one, and if it applies, its workarounds'
 // flags.
 pub fn Entry.flags(self, at: Position) -> List<Flag> {
+  require at < @track.verdicts.size
   claim if @track.verdicts[at].parents_disagree or @track.verdicts[at].depends_on_policy {
     result.has(Flag { notice: @notice.id, verdict: @track.verdicts[at] })
   }

@@ -82,7 +82,9 @@ fn parents_first(editions: [Edition]) -> List<u32> fails Refusal {
   }))
 
   Graph.of_lists(parents).reverse_toposort() catch cycle {
-    fail :cycle(cycle.nodes.map(index => editions[index].name))
+    fail :cycle(
+      cycle.nodes.map(index => editions.get(index)?.name else panic("each node is an edition"))
+    )
   }
 }
 
