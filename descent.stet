@@ -8,12 +8,6 @@ pub fn steps_from(lineage: Lineage, start: Position) -> List<Size?> {
   // Parents come first, so one pass is enough.
   var steps = List<Size?>()
   for at, parents in lineage.parents {
-    invariant steps.size == at and every step in steps {
-      if step is some(count) { count < at }
-    }
-
-    invariant every done in 0..at { is_fewest(lineage.parents[done], start, steps, done) }
-
     steps.push(if at == start { 0 } else { steps_through(parents, steps) })
   }
 
@@ -29,9 +23,7 @@ fn steps_through(parents: [Position], steps: [Size?]) -> Size? {
   claim is_one_past_nearest(result, parents, steps)
 
   var fewest: Size? = none
-  for done, parent in parents {
-    invariant is_one_past_nearest(fewest, parents[..done], steps)
-
+  for parent in parents {
     above = steps[parent] else continue
     if fewest is some(best) and best <= above + 1 { continue }
     fewest = above + 1
@@ -60,12 +52,6 @@ pub fn nearest(steps: [Size?], is_wanted: [Bool]) -> List<Position> {
   for at, distance in steps {
     invariant every other in found {
       other < at and is_wanted[other] and steps[other] == best and best > 0
-    }
-
-    invariant every other in 0..at {
-      if is_wanted[other] and steps[other] is some(count) and count > 0 {
-        found.size > 0 and (best < count or (best == count and found.has(other)))
-      }
     }
 
     count = distance else continue

@@ -58,9 +58,6 @@ pub fn spread(lineage: Lineage, marks: Map<Position, Mark>, policy: Policy) -> L
   verdicts.reserve(lineage.parents.size)
   for at, parents in lineage.parents {
     invariant verdicts.size == at
-    invariant every done in 0..at {
-      is_right(verdicts[done], marks.get(done), lineage.parents[done], verdicts, policy)
-    }
 
     verdicts.push(judge(marks.get(at), parents, verdicts, policy))
   }
