@@ -12,7 +12,10 @@
 4. **What does "nearest" mean?** The fewest parent-to-child steps, with all ties. It isn't the first
    free edition on every line. An edition isn't its own descendant, so it's never in the answer.
 5. **Where does a workaround apply?** It belongs to a notice, and may have marks of its own, which
-   follow the same rules and policy as a notice's.
+   follow the same rules and policy as a notice's. So under `any_parent`, a merge is offered a
+   workaround that works for only one of its parents, with a flag.
+6. **Does a reintroduction on one side of a merge beat an older fix on the other?** The parents
+   disagree, so the policy decides, and the ages of their marks play no part.
 
 ## Rules that must always hold
 1. A fix clears only the edition that it names and that edition's descendants.
@@ -22,4 +25,19 @@
 4. An edition with disagreeing parents follows the declared policy, and is flagged.
 5. The deciding path is a real line of descent, from the mark that decided to the edition.
 6. The nearest free descendants really are descendants and free, and none is nearer or left out.
-7. A workaround is offered only for an edition that its notice affects and that it works for.
+7. A workaround is offered only for an edition that its notice affects and that its own marks allow.
+
+## Other rules
+- Names and ids are compared byte for byte, and any text will do, even an empty one.
+- Editions are listed in the order that they were given, except that parents move ahead of their
+  children. Notices and workarounds keep the order that they were given in.
+- Where several parents have an edition's status, its deciding path takes the first one listed. So a
+  verdict can depend on the policy through a merge that isn't on its path.
+- A path starts at a `carried_over` mark and names its source, but doesn't go on through the source.
+- A mark that repeats what's already so is accepted, such as a fix where there was no problem, or a
+  reintroduction with no fix before it. Of several agreeing marks on one edition, the first is shown.
+- A carry-over is accepted if its source is affected under at least one policy, so every policy
+  accepts the same input.
+- If one parent has a notice fixed and the others never had it, the merge has it fixed.
+- A workaround is flagged in a report only if it has marks of its own and its notice applies.
+- With no notices chosen, every edition is free, so the nearest are the edition's children.
