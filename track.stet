@@ -28,6 +28,7 @@ pub fn Track.deciding_path(self, lineage: Lineage, end: Position) -> List<Positi
   proved require end < @verdicts.size
   proved require any policy: Policy { follows_rules(lineage, @marks, policy, @verdicts) }
   claim @is_deciding_path(lineage, result, end)
+  claim terminates
 
   var path: List<Position> = [end], at = end
   while not @marks.has(at) and not lineage.parents[at].is_empty() {
