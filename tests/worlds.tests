@@ -1,0 +1,195 @@
+// Small random lineages with notices that make sense, and a slow, plain reading of the spec. The
+// model knows editions by number. The package gets them shuffled, under names in no useful order.
+import editions {
+  Advice, Catalog, Edition, Explanation, Finding, Flag, FreeEdition, Mark, Notice, Policy, Report,
+  Status, Step, Verdict, Workaround,
+}
+import random
+
+// Each edition's parents have lower numbers than it has. They're declared in `order`.
+pub data World {
+  parents: List<List<Int>>,
+  names: List<Text>,
+  order: List<Int>,
+  notices: List<Notice> = [],
+}
+
+// With is_renamed, a seed gives the same world under other names.
+pub fn random_world(seed: u64, is_renamed: Bool = false) -> World {
+  var rng = random.new(seed)
+  size = 1 + rng.below(10)
+  var parents = List<List<Int>>()
+  for at in 0..size {
+    count = if at == 0 { 0 } else { [0, 1, 1, 1, 2, 2, 2, 3][rng.below(8)] }
+    parents.push(List.filled_by(count, _ => rng.below(at)))
+  }
+
+  var names: List<Text> = ["1", "2", "10", "1.9", "1.10", "a", "A", "", "é", "1 "]
+  var order = List.filled_by(size, at => at)
+  rng.shuffle(edit names)
+  rng.shuffle(edit order)
+  if is_renamed { names.reverse() }
+  var world = World { parents, names: names[..size], order }
+  for id in ["z", "a", "m"] {
+    var notice = Notice { id, summary: "about {id}", marks: world.random_marks(edit rng) }
+
+    // Notices share their workarounds' ids, so that one can be mistaken for another's.
+    for tool in ["tape", "clamp", "glue"][..rng.below(4)] {
+      marks = if rng.below(3) == 0 { List<Mark>() } else { world.random_marks(edit rng) }
+      notice.workarounds.push(Workaround { id: tool, text: "{tool} for {id}", marks })
+    }
+
+    world.notices.push(notice)
+  }
+
+  world
+}
+
+// An edition may get several marks that agree, and a copy may come from any edition that has the
+// problem, even one that only has it by another copy or under one policy.
+fn World.random_marks(self, edit rng: random.Rng) -> List<Mark> {
+  size = @names.size
+  var marks: List<Mark> = [:introduced(@names[rng.below(min(size, 3))])]
+  for _ in 0..rng.below(size + 1) {
+    at = rng.below(size)
+    name = @names[at]
+    mark: Mark =
+      [Mark.introduced(name), :reintroduced(name), :fixed(name), :fixed(name)][rng.below(4)]
+    if @mark(marks, at) is some(own) and (own is :fixed(_)) != (mark is :fixed(_)) { continue }
+    marks.push(mark)
+  }
+
+  for _ in 0..rng.below(4) {
+    to = rng.below(size)
+    sources = @order.filter(at => Policy.all.any(policy => @applies(marks, at, policy)))
+    if @mark(marks, to) is some(:fixed(_)) { continue }
+    marks.push(:carried_over(@names[to], @names[sources[rng.below(sources.size)]]))
+  }
+
+  rng.shuffle(edit marks)
+  marks
+}
+
+pub fn World.editions(self) -> List<Edition> {
+  @order.map(at => Edition {
+    name: @names[at],
+    parents: @parents[at].map(parent => @names[parent]),
+  })
+}
+
+pub fn World.catalog(self, policy: Policy) -> Catalog { Catalog(@editions(), @notices, policy) }
+
+// Lists the editions as they were declared, with any parents that are missing just before each.
+pub fn World.listed(self) -> List<Int> {
+  var listed = List<Int>()
+  for at in @order { @list(at, edit listed) }
+  listed
+}
+
+fn World.list(self, at: Int, edit listed: List<Int>) {
+  if listed.has(at) { return }
+  for parent in @parents[at] { @list(parent, edit listed) }
+  listed.push(at)
+}
+
+fn World.mark(self, marks: [Mark], at: Int) -> Mark? {
+  marks.first_where(mark => match mark {
+    :introduced(name) | :fixed(name) | :reintroduced(name) => name == @names[at]
+    :carried_over(to, _) => to == @names[at]
+  })
+}
+
+fn World.status(self, marks: [Mark], at: Int, policy: Policy) -> Status {
+  if @mark(marks, at) is some(own) {
+    return if own is :fixed(_) { :fixed } else { :applies }
+  }
+
+  above = @parents[at].map(parent => @status(marks, parent, policy))
+  if policy == :first_parent and @disagree(marks, at, policy) { return above[0] }
+  preferred: List<Status> = match policy {
+    :any_parent | :first_parent => [:applies, :fixed, :absent]
+    :all_parents => [:fixed, :absent, :applies]
+    :fix_wins => [:fixed, :applies, :absent]
+  }
+
+  preferred.first_where(status => above.has(status)) else :absent
+}
+
+fn World.applies(self, marks: [Mark], at: Int, policy: Policy) -> Bool {
+  @status(marks, at, policy) == :applies
+}
+
+fn World.disagree(self, marks: [Mark], at: Int, policy: Policy) -> Bool {
+  0 < @parents[at].count(parent => @applies(marks, parent, policy)) < @parents[at].size
+}
+
+pub fn World.verdict(self, marks: [Mark], at: Int, policy: Policy) -> Verdict {
+  Verdict {
+    status: @status(marks, at, policy),
+    parents_disagree: @disagree(marks, at, policy),
+    depends_on_policy: Policy.all.any(other => {
+      @applies(marks, at, other) != @applies(marks, at, policy)
+    }),
+  }
+}
+
+pub fn World.report(self, at: Int, policy: Policy) -> Report {
+  var affecting = List<Finding>(), flags = List<Flag>()
+  for notice in @notices {
+    verdict = @verdict(notice.marks, at, policy)
+    flags.push(Flag { notice: notice.id, verdict })
+    if verdict.status != :applies { continue }
+    var workarounds = List<Advice>()
+    for workaround in notice.workarounds {
+      own = if workaround.marks.is_empty() {
+        verdict
+      } else {
+        @verdict(workaround.marks, at, policy)
+      }
+
+      if own.status == :applies {
+        workarounds.push(Advice { workaround: workaround.id, text: workaround.text, verdict: own })
+      }
+
+      if not workaround.marks.is_empty() {
+        flags.push(Flag { notice: notice.id, workaround: workaround.id, verdict: own })
+      }
+    }
+
+    affecting.push(Finding { notice: notice.id, summary: notice.summary, verdict, workarounds })
+  }
+
+  flags.retain(flag => flag.verdict.parents_disagree or flag.verdict.depends_on_policy)
+  Report { affecting, flags }
+}
+
+// An edition with no mark is explained by the first of its parents that has its status.
+pub fn World.explain(self, marks: [Mark], at: Int, policy: Policy) -> Explanation {
+  verdict = @verdict(marks, at, policy)
+  step = Step { edition: @names[at], parents_disagree: verdict.parents_disagree }
+  mark = @mark(marks, at)
+  if mark is not none or @parents[at].is_empty() {
+    return Explanation { verdict, mark, path: [step] }
+  }
+
+  alike = @parents[at].filter(parent => @status(marks, parent, policy) == verdict.status)
+  above = @explain(marks, alike[0], policy)
+  Explanation { verdict, mark: above.mark, path: above.path + [step] }
+}
+
+// Goes down a generation at a time, until one has a free edition.
+pub fn World.nearest_free(self, start: Int, chosen: [Notice], policy: Policy) -> List<FreeEdition> {
+  var generation: List<Int> = [start]
+  for steps in 1..@order.size {
+    generation = @listed().filter(at => @parents[at].any(parent => generation.has(parent)))
+    free = generation.filter(at => not chosen.any(notice => @applies(notice.marks, at, policy)))
+    if free.is_empty() { continue }
+    return free.map(at => FreeEdition {
+      edition: @names[at],
+      steps,
+      depends_on_policy: chosen.any(notice => @verdict(notice.marks, at, policy).depends_on_policy),
+    })
+  }
+
+  []
+}
