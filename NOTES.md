@@ -16,6 +16,10 @@
    workaround that works for only one of its parents, with a flag.
 6. **Does a reintroduction on one side of a merge beat an older fix on the other?** The parents
    disagree, so the policy decides, and the ages of their marks play no part.
+7. **May a carry-over be its own source?** Taken as no. A copy from the edition itself, from its
+   descendant or round a circle of copies is refused, unless the source has the problem in some other
+   way too. Such a mark is likely a slip that leaves the intended edition called clear. If the problem
+   just came back, the mark for that is `reintroduced`.
 
 ## Rules that must always hold
 1. A fix clears only the edition that it names and that edition's descendants.
@@ -36,8 +40,9 @@
 - A path starts at a `carried_over` mark and names its source, but doesn't go on through the source.
 - A mark that repeats what's already so is accepted, such as a fix where there was no problem, or a
   reintroduction with no fix before it. Of several agreeing marks on one edition, the first is shown.
-- A carry-over is accepted if its source is affected under at least one policy, so every policy
-  accepts the same input.
+- A carry-over is accepted if the problem can get to its source from an `introduced` or
+  `reintroduced` mark, by descent and other carry-overs, with no fix on the way. One such line is
+  enough, so every policy accepts the same input.
 - If one parent has a notice fixed and the others never had it, the merge has it fixed.
 - A workaround is flagged in a report only if it has marks of its own and its notice applies.
 - With no notices chosen, every edition is free, so the nearest are the edition's children.

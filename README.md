@@ -61,7 +61,8 @@ demo/main.stet is a longer example.
 
 A call fails with a `Refusal` if it's given a name that it doesn't know. `Catalog` also refuses a
 repeated name, a cycle, marks with no `introduced`, an edition where a problem both begins and ends,
-and a problem carried over from an edition that doesn't have it.
+and a problem carried over from an edition that doesn't have it, or that would only have it because
+of that copy.
 
 ## Marks, policies and flags
 

@@ -1,7 +1,7 @@
 // Which edition descends from which. Names are only ever looked up here, and the rules work on
 // positions, so they can't depend on how names sort.
 import graph { Graph }
-import ./refusal { Refusal }
+import ./refusal { Fault, Refusal }
 
 // An edition with no parents starts a line, and one with several is a merge.
 pub data Edition { name: Text, parents: List<Text> = [] }
@@ -12,11 +12,18 @@ pub type Position = Size
 pub type Lineage {
   pub readonly names: List<Text>,
   pub readonly parents: List<List<Position>>,
+  pub readonly children: List<List<Position>>,
   positions: Map<Text, Position>,
 }
-  claim @parents.size == @names.size
+  claim @parents.size == @names.size and @children.size == @names.size
   claim every at, parents in @parents {
     every parent in parents { parent < at }
+  }
+  claim every at, children in @children {
+    every child in children { child < @names.size and @parents[child].has(at) }
+  }
+  claim every at, parents in @parents {
+    every parent in parents { @children[parent].has(at) }
   }
   claim every name, at in @positions { at < @names.size and @names[at] == name }
   claim every at, name in @names { @positions.get(name) == at }
@@ -27,7 +34,7 @@ pub fn Lineage.new(editions: [Edition]) -> Lineage fails Refusal {
     result.names.size == editions.size and every edition in editions { result.records(edition) }
   }
 
-  var lineage = Lineage { names: [], parents: [], positions: Map() }
+  var lineage = Lineage { names: [], parents: [], children: [], positions: Map() }
   order = parents_first(editions)
   for done, index in order {
     invariant lineage.names.size == done
@@ -39,12 +46,17 @@ pub fn Lineage.new(editions: [Edition]) -> Lineage fails Refusal {
   lineage
 }
 
-pub fn Lineage.find(self, name: Str) -> Position? { @positions.get(name) }
+fn Lineage.find(self, name: Str) -> Position? { @positions.get(name) }
 
 pub fn Lineage.position(self, name: Str) -> Position fails Refusal {
   claim succeeds == @names.has(name)
   claim if succeeds { result < @names.size and @names[result] == name }
 
+  @find(name) else fail :unknown_edition(name)
+}
+
+// The same for a name in a mark.
+pub fn Lineage.locate(self, name: Str) -> Position fails Fault {
   @find(name) else fail :unknown_edition(name)
 }
 
@@ -59,6 +71,8 @@ fn Lineage.add(edit self, edition: Edition) fails Refusal {
   if @positions.has(edition.name) { fail :duplicate_edition(edition.name) }
   var parents = List<Position>()
   for parent in edition.parents { parents.push(@position(parent)) }
+  for parent in parents { @children[parent].push(@names.size) }
+  @children.push([])
   @positions[edition.name] = @names.size
   @names.push(edition.name)
   @parents.push(parents)

@@ -20,7 +20,8 @@ pub type Fault =
   | never_introduced
   // The edition is marked both as having the problem and as fixing it.
   | contradiction(Text)
-  // The problem was carried over from an edition that doesn't have it, under any policy.
+  // The problem was carried over from an edition that doesn't have it under any policy, or
+  // would only have it by copies that go round in a circle.
   | nothing_to_carry(to: Text, from: Text)
 
 pub Refusal is Shown {

@@ -1,5 +1,6 @@
 // One list of marks, checked against a lineage and spread down it.
 import ./lineage { Lineage, Position }
+import ./origin
 import ./refusal { Fault }
 import ./rules { Mark, Policy, Verdict, follows_rules, spread }
 
@@ -10,16 +11,8 @@ pub fn Track.new(lineage: Lineage, marks: [Mark], policy: Policy) -> Track fails
 
   placed = place(lineage, marks)
   if not marks.any(mark => mark is :introduced(_)) { fail :never_introduced }
-  verdicts = spread(lineage, placed, policy)
-  for mark in marks {
-    :carried_over(to, from) = mark else continue
-
-    // The policy gets the benefit of the doubt, so that every policy accepts the same marks.
-    source = verdicts[locate(lineage, from)]
-    if not (source.applies() or source.depends_on_policy) { fail :nothing_to_carry(to, from) }
-  }
-
-  Track { marks: placed, verdicts }
+  if marks.any(mark => mark is :carried_over(_, _)) { origin.check_sources(lineage, marks) }
+  Track { marks: placed, verdicts: spread(lineage, placed, policy) }
 }
 
 // Returns the editions that handed a status down to this one, oldest first. Where several parents
@@ -60,15 +53,11 @@ fn place(lineage: Lineage, marks: [Mark]) -> Map<Position, Mark> fails Fault {
   for done, mark in marks {
     invariant are_placed(lineage, marks[..done], placed)
 
-    first = placed.get_or_insert(locate(lineage, mark.edition()), mark)
+    first = placed.get_or_insert(lineage.locate(mark.edition()), mark)
     if first.status() != mark.status() { fail :contradiction(mark.edition()) }
   }
 
   placed
-}
-
-fn locate(lineage: Lineage, name: Str) -> Position fails Fault {
-  lineage.find(name) else fail :unknown_edition(name)
 }
 
 // Whether this is what the rules make of these marks.

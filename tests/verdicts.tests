@@ -26,6 +26,46 @@ test "every policy accepts a copy from an edition that only some call affected" 
   expect with_leak(marks, each(Policy.all)).verdict("lite-2", "leak").applies()
 }
 
+test "a copy can't be its own source" {
+  policy = each(Policy.all)
+  start = Mark.introduced("1.1")
+  expect with_leak([start, :fixed("1.2"), :carried_over("1.3", "1.3")], policy) fails :bad_notice(
+    _,
+    :nothing_to_carry("1.3", "1.3"),
+  )
+  expect with_leak([start, :carried_over("lite-1", "lite-2")], policy) fails :bad_notice(
+    _,
+    :nothing_to_carry("lite-1", "lite-2"),
+  )
+
+  circle: List<Mark> = [
+    :introduced("1.3"),
+    :carried_over("lite-1", "2.0"),
+    :carried_over("2.0", "lite-1"),
+  ]
+  expect with_leak(circle, policy) fails :bad_notice(_, :nothing_to_carry("lite-1", "2.0"))
+  expect with_leak(circle + [Mark.carried_over("2.0", "1.3")], policy)
+    .verdict("lite-2", "leak")
+    .applies()
+}
+
+test "a copy may come from a copy, or from a descendant that has the problem in its own right" {
+  catalog =
+    with_leak([:carried_over("1.3", "3.1"), :carried_over("3.0", "lite-2"), :introduced("lite-1")])
+  expect affected(catalog) == ["1.3", "3.0", "3.1", "lite-1", "lite-2"]
+  expect affected(with_leak([:introduced("lite-2"), :carried_over("lite-1", "lite-2")]))
+    == ["lite-1", "lite-2"]
+}
+
+test "a misspelled source is named ahead of the copies that depend on it" {
+  marks: List<Mark> = [
+    :introduced("1.3"),
+    :carried_over("2.0", "lite-1"),
+    :carried_over("lite-1", "13"),
+  ]
+  expect with_leak(marks) fails :bad_notice(_, :unknown_edition("13"))
+}
+
 test "marks that repeat what's already so are accepted" {
   catalog = with_leak([
     :introduced("lite-1"),
