@@ -1,4 +1,5 @@
 // One list of marks, checked against a lineage and spread down it.
+import ./faults { are_sound, is_true_of }
 import ./lineage { Lineage, Position }
 import ./origin
 import ./refusal { Fault }
@@ -8,6 +9,8 @@ pub type Track { pub readonly marks: Map<Position, Mark>, pub readonly verdicts:
 
 pub fn Track.new(lineage: Lineage, marks: [Mark], policy: Policy) -> Track fails Fault {
   claim if succeeds { result.is_for(lineage, marks, policy) }
+  claim if succeeds { are_sound(lineage, marks) }
+  claim if fails fault { is_true_of(fault, lineage, marks) }
 
   placed = place(lineage, marks)
   if not marks.any(mark => mark is :introduced(_)) { fail :never_introduced }
@@ -48,6 +51,7 @@ pub fn Track.deciding_path(self, lineage: Lineage, end: Position) -> List<Positi
 // Where several marks on one edition agree, the first stands for them all.
 fn place(lineage: Lineage, marks: [Mark]) -> Map<Position, Mark> fails Fault {
   claim if succeeds { are_placed(lineage, marks, result) }
+  claim if fails fault { is_true_of(fault, lineage, marks) }
 
   var placed = Map<Position, Mark>()
   for done, mark in marks {
