@@ -1,6 +1,9 @@
 // Which edition descends from which. Names are only ever looked up here, and the rules work on
 // positions, so they can't depend on how names sort.
-import graph { Graph }
+
+part proofs/lineage
+
+import graph { Cycle, Graph }
 import ./refusal { Fault, Refusal }
 
 // An edition with no parents starts a line, and one with several is a merge.
@@ -34,6 +37,12 @@ pub fn Lineage.new(editions: [Edition]) -> Lineage fails Refusal {
     result.names.size == editions.size and every edition in editions { result.records(edition) }
   }
 
+  claim if succeeds {
+    every refusal: Refusal { not is_true_of_editions(refusal, editions) }
+  }
+
+  claim if fails refusal { is_true_of_editions(refusal, editions) }
+
   var lineage = Lineage { names: [], parents: [], children: [], positions: Map() }
   order = parents_first(editions)
   for done, index in order {
@@ -41,6 +50,10 @@ pub fn Lineage.new(editions: [Edition]) -> Lineage fails Refusal {
     invariant every at in 0..done { lineage.records_at(at, editions[order[at]]) }
 
     lineage.add(editions[index])
+  }
+
+  prove every refusal: Refusal { not is_true_of_editions(refusal, editions) } by {
+    if refusal is :cycle(names) { no_cycle_is_recorded(lineage, editions, names) }
   }
 
   lineage
@@ -62,6 +75,9 @@ pub fn Lineage.locate(self, name: Str) -> Position fails Fault {
 
 // The edition's parents have to be here already.
 fn Lineage.add(edit self, edition: Edition) fails Refusal {
+  claim succeeds
+    == (not (old @names).has(edition.name)
+      and edition.parents.all(parent => (old @names).has(parent)))
   claim if succeeds {
     @names == old @names + [edition.name]
       and (old @parents).is_prefix_of(@parents)
@@ -86,20 +102,86 @@ fn parents_first(editions: [Edition]) -> List<u32> fails Refusal {
       and every index in 0..editions.size { result.has(u32.wrap(index)) and index < 1 << 32 }
   }
 
+  claim if succeeds {
+    are_named_apart(editions) and is_parents_first(editions, result)
+  }
+
+  claim if fails refusal { is_true_of_editions(refusal, editions) }
+
+  edges = parent_edges(editions)
+  ancestry = Graph.from_edges(editions.size, edges) else panic("a graph holds 2^30 nodes and edges")
+  order = ancestry.reverse_toposort() catch cycle { fail :cycle(names_round(cycle, editions)) }
+  proof none_comes_twice(order)
+  order
+}
+
+// Returns the indexes of each edition and each of its parents, in pairs.
+fn parent_edges(editions: [Edition]) -> List<(Int, Int)> fails Refusal {
+  claim if fails refusal { is_true_of_editions(refusal, editions) }
+  claim if succeeds {
+    are_named_apart(editions) and are_edges_of(editions, editions.size, result)
+  }
+
   var indexes = Map<Str, Int>()
   for index, edition in editions {
+    invariant every name, other in indexes { 0 <= other < index and editions[other].name == name }
+    invariant every other in 0..index { indexes.get(editions[other].name) == other }
+
     if indexes.put(edition.name, index) is not none { fail :duplicate_edition(edition.name) }
   }
 
-  parents = editions.map(edition => edition.parents.map(parent => {
-    indexes.get(parent) else fail Refusal.unknown_parent(edition.name, parent)
-  }))
+  var edges = List<(Int, Int)>()
+  for index, edition in editions {
+    invariant are_edges_of(editions, index, edges)
 
-  Graph.of_lists(parents).reverse_toposort() catch cycle {
-    fail :cycle(
-      cycle.nodes.map(index => editions.get(index)?.name else panic("each node is an edition"))
-    )
+    for done, parent in edition.parents {
+      invariant are_edges_of(editions, index, edges)
+      invariant every other in edition.parents[..done] {
+        has_edge_to(editions, edges, index, other)
+      }
+
+      edges.push((index, indexes.get(parent) else fail :unknown_parent(edition.name, parent)))
+    }
   }
+
+  edges
+}
+
+// The graph package doesn't claim that a cycle that it reports is real, so that's checked here.
+fn names_round(cycle: Cycle, editions: [Edition]) -> List<Text> {
+  claim is_cycle(editions, result)
+
+  members = cycle.nodes.map(index => editions.get(index) else panic("each node is an edition"))
+  if members.is_empty() { panic("a cycle has a node") }
+  for index, member in members {
+    child = members[if index == 0 { members.size - 1 } else { index - 1 }]
+    if not child.parents.has(member.name) { panic("each node of a cycle leads to the next") }
+  }
+
+  members.map(member => member.name)
+}
+
+// Whether a refusal's words are true of these editions.
+pub spec fn is_true_of_editions(refusal: Refusal, editions: [Edition]) -> Bool {
+  match refusal {
+    :duplicate_edition(name) => any index, edition in editions {
+      edition.name == name and any earlier in 0..index { editions[earlier].name == name }
+    }
+    :unknown_parent(child, parent) => has_parent(editions, child, parent)
+      and every edition in editions { edition.name != parent }
+    :cycle(names) => is_cycle(editions, names)
+    else => false
+  }
+}
+
+spec fn is_cycle(editions: [Edition], names: [Text]) -> Bool {
+  names.size > 0
+    and has_parent(editions, names[names.size - 1], names[0])
+    and every index in 1..names.size { has_parent(editions, names[index - 1], names[index]) }
+}
+
+spec fn has_parent(editions: [Edition], child: Str, parent: Str) -> Bool {
+  any edition in editions { edition.name == child and edition.parents.has(parent) }
 }
 
 // Whether the lineage has this edition, with exactly the parents that it declared.

@@ -1,0 +1,63 @@
+// Why every sound list of editions gets an order, and no cycle does.
+part of lineage
+
+spec fn are_named_apart(editions: [Edition]) -> Bool {
+  every index, edition in editions {
+    every earlier in 0..index { editions[earlier].name != edition.name }
+  }
+}
+
+// Whether the edges have all the parents of the first `count` editions.
+spec fn are_edges_of(editions: [Edition], count: Int, edges: [(Int, Int)]) -> Bool {
+  count <= editions.size and every index in 0..count {
+    every parent in editions[index].parents { has_edge_to(editions, edges, index, parent) }
+  }
+}
+
+spec fn has_edge_to(editions: [Edition], edges: [(Int, Int)], index: Int, parent: Str) -> Bool {
+  any edge in edges {
+    edge.0 == index and 0 <= edge.1 < editions.size and editions[edge.1].name == parent
+  }
+}
+
+spec fn is_parents_first(editions: [Edition], order: [u32]) -> Bool {
+  (every index in order { index < editions.size }) and every at, index in order {
+    (every earlier in 0..at { order[earlier] != index })
+      and every parent in editions[index].parents {
+        any earlier in 0..at { editions[order[earlier]].name == parent }
+      }
+  }
+}
+
+proof fn none_comes_twice(order: [u32]) {
+  require every index in 0..order.size { index < 1 << 32 and order.has(u32.wrap(index)) }
+  claim every at, index in order {
+    every earlier in 0..at { order[earlier] != index }
+  }
+
+  pigeonhole(range_list(0, order.size), index => u32.wrap(index), order)
+}
+
+// Positions fall from each edition to its parent, so they can't come round again.
+proof fn no_cycle_is_recorded(lineage: Lineage, editions: [Edition], names: [Text]) {
+  require every edition in editions { lineage.records(edition) }
+  claim not is_cycle(editions, names)
+
+  if not is_cycle(editions, names) { return }
+  prove every index in 1..names.size {
+    rank(lineage, names[index]) < rank(lineage, names[index - 1])
+  } by {
+    a_parent_comes_first(lineage, editions, names[index - 1], names[index])
+  }
+
+  prove every index in 0..names.size { rank(lineage, names[index]) <= rank(lineage, names[0]) }
+  a_parent_comes_first(lineage, editions, names[names.size - 1], names[0])
+}
+
+proof fn a_parent_comes_first(lineage: Lineage, editions: [Edition], child: Str, parent: Str) {
+  require every edition in editions { lineage.records(edition) }
+  require has_parent(editions, child, parent)
+  claim rank(lineage, parent) < rank(lineage, child)
+}
+
+spec fn rank(lineage: Lineage, name: Str) -> Int { lineage.positions.get(name) else 0 }
