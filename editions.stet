@@ -7,8 +7,8 @@ pub module
 must only panic explicitly
 
 import ./descent
-import ./entry { Entry }
-import ./lineage { Lineage, Position }
+import ./entry { Entry, is_true_of_notice }
+import ./lineage { Lineage, Position, is_true_of_editions }
 import ./refusal
 import ./rules
 import ./track { Track }
@@ -79,6 +79,13 @@ pub type Catalog { lineage: Lineage, pub readonly policy: Policy, entries: Map<T
 // Works out every verdict at once, so its time and memory grow with editions times notices.
 pub fn Catalog.new(editions: [Edition], notices: [Notice], policy: Policy) -> Catalog
     fails Refusal {
+  // It fails exactly when some refusal is true of its input, and then with one that is.
+  claim if succeeds {
+    every reason: Refusal { not is_true_of_input(reason, editions, notices) }
+  }
+
+  claim if fails reason { is_true_of_input(reason, editions, notices) }
+
   claim if succeeds { result.policy == policy }
   claim if succeeds {
     result.lineage.names.size == editions.size
@@ -93,7 +100,11 @@ pub fn Catalog.new(editions: [Edition], notices: [Notice], policy: Policy) -> Ca
 
   ancestry = Lineage(editions)
   var entries = Map<Text, Entry>()
-  for notice in notices {
+  for done, notice in notices {
+    invariant every id, _ in entries {
+      any earlier in 0..done { notices[earlier].id == id }
+    }
+
     if entries.has(notice.id) { fail :duplicate_notice(notice.id) }
     entries[notice.id] = Entry(ancestry, notice, policy)
   }
@@ -261,6 +272,19 @@ fn Catalog.explanation(self, marked: Track, end: Position) -> Explanation {
 
 fn Catalog.entry(self, notice: Str) -> read Entry fails Refusal {
   @entries.get(notice) else fail :unknown_notice(notice)
+}
+
+// Marks are only judged against a lineage that's sound. The policy plays no part.
+spec fn is_true_of_input(reason: Refusal, editions: [Edition], notices: [Notice]) -> Bool {
+  if reason is :duplicate_notice(id) {
+    return any index, notice in notices {
+      notice.id == id and any earlier in 0..index { notices[earlier].id == id }
+    }
+  }
+
+  is_true_of_editions(reason, editions)
+    or (Lineage(editions) returns ancestry
+      and any notice in notices { is_true_of_notice(reason, ancestry, notice) })
 }
 
 // Whether an explanation spells out a deciding path, with that path's mark and flags.

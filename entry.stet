@@ -1,4 +1,5 @@
 // A notice and its workarounds, with the verdicts on them all.
+import ./faults { is_true_of }
 import ./lineage { Lineage, Position }
 import ./refusal { Refusal }
 import ./rules { Mark, Policy, Verdict }
@@ -35,10 +36,19 @@ pub type Entry {
 
 pub fn Entry.new(lineage: Lineage, notice: Notice, policy: Policy) -> Entry fails Refusal {
   claim if succeeds { result.notice == notice and result.is_for(lineage, policy) }
+  claim if succeeds {
+    every refusal: Refusal { not is_true_of_notice(refusal, lineage, notice) }
+  }
+
+  claim if fails refusal { is_true_of_notice(refusal, lineage, notice) }
 
   track = Track(lineage, notice.marks, policy) catch fault { fail :bad_notice(notice.id, fault) }
   var own_tracks = List<Track?>(), ids = Set<Str>()
-  for workaround in notice.workarounds {
+  for done, workaround in notice.workarounds {
+    invariant every id in ids {
+      any earlier in 0..done { notice.workarounds[earlier].id == id }
+    }
+
     if ids.has(workaround.id) { fail :duplicate_workaround(notice.id, workaround.id) }
     ids.add(workaround.id)
     if workaround.marks.is_empty() {
@@ -100,6 +110,24 @@ pub fn Entry.flags(self, at: Position) -> List<Flag> {
   }
 
   found
+}
+
+// Whether a refusal's words are true of this notice.
+pub spec fn is_true_of_notice(refusal: Refusal, lineage: Lineage, notice: Notice) -> Bool {
+  match refusal {
+    :bad_notice(id, fault) => id == notice.id and is_true_of(fault, lineage, notice.marks)
+    :duplicate_workaround(id, repeated) => id == notice.id
+      and any index, workaround in notice.workarounds {
+        workaround.id == repeated
+          and any earlier in 0..index { notice.workarounds[earlier].id == repeated }
+      }
+    :bad_workaround(id, bad, fault) => id == notice.id and any workaround in notice.workarounds {
+      workaround.id == bad
+        and workaround.marks.size > 0
+        and is_true_of(fault, lineage, workaround.marks)
+    }
+    else => false
+  }
 }
 
 // Whether each track is what the rules make of its marks.
