@@ -98,9 +98,12 @@ pub fn Catalog.new(editions: [Edition], notices: [Notice], policy: Policy) -> Ca
     }
   }
 
+  claim if succeeds { result.entries.keys() == notices.map(notice => notice.id) }
+
   ancestry = Lineage(editions)
   var entries = Map<Text, Entry>()
   for done, notice in notices {
+    invariant entries.keys() == notices[..done].map(earlier => earlier.id)
     invariant every id, _ in entries {
       any earlier in 0..done { notices[earlier].id == id }
     }
@@ -129,12 +132,24 @@ pub fn Catalog.verdict(self, edition: Str, notice: Str) -> Verdict fails Refusal
 // Says which notices affect an edition, how to work around them, and where its ancestry disagrees.
 pub fn Catalog.report(self, edition: Str) -> Report fails Refusal {
   claim succeeds == @lineage.names.has(edition)
+
+  // Each finding and flag that's due is there once, in order, and nothing else is.
+  claim if succeeds {
+    at = @lineage.position(edition)
+    result.affecting.map(finding => finding.notice)
+        == @entries.values()
+          .filter(entry => entry.track.verdicts[at].status == :applies)
+          .map(entry => entry.notice.id)
+      and result.flags == @entries.values().flat_map(entry => entry.due_flags(at))
+  }
+
   claim if succeeds {
     every finding in result.affecting {
       finding.verdict.status == :applies
         and @entries.get(finding.notice) is some(entry)
         and finding.verdict == entry.track.verdicts[@lineage.position(edition)]
-        and finding.workarounds == entry.advice(@lineage.position(edition))
+        and finding.summary == entry.notice.summary
+        and finding.workarounds == entry.due_advice(@lineage.position(edition))
     }
   }
 

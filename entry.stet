@@ -74,6 +74,7 @@ pub fn Entry.workaround_track(self, index: Size) -> read Track {
 // Returns the workarounds that work at an edition, which only matter if the notice applies there.
 pub fn Entry.advice(self, at: Position) -> List<Advice> {
   require at < @track.verdicts.size
+  claim result == @due_advice(at)
   claim every advice in result { @is_sound(advice, at) }
   claim every index, workaround in @notice.workarounds {
     (@own_tracks[index] else @track).verdicts[at].status != :applies
@@ -95,6 +96,7 @@ pub fn Entry.advice(self, at: Position) -> List<Advice> {
 // flags.
 pub fn Entry.flags(self, at: Position) -> List<Flag> {
   require at < @track.verdicts.size
+  claim result == @due_flags(at)
   claim if @track.verdicts[at].parents_disagree or @track.verdicts[at].depends_on_policy {
     result.has(Flag { notice: @notice.id, verdict: @track.verdicts[at] })
   }
@@ -134,7 +136,7 @@ pub spec fn is_true_of_notice(refusal: Refusal, lineage: Lineage, notice: Notice
 pub spec fn Entry.is_for(self, lineage: Lineage, policy: Policy) -> Bool {
   @track.is_for(lineage, @notice.marks, policy) and every index, workaround in @notice.workarounds {
     match @own_tracks[index] {
-      some(own) => own.is_for(lineage, workaround.marks, policy)
+      some(own) => workaround.marks.size > 0 and own.is_for(lineage, workaround.marks, policy)
       none => workaround.marks.is_empty()
     }
   }
@@ -147,4 +149,34 @@ pub spec fn Entry.is_sound(self, advice: Advice, at: Position) -> Bool {
       and advice.text == workaround.text
       and (@own_tracks[index] else @track).verdicts.get(at) == advice.verdict
   }
+}
+
+// Each workaround that applies to the edition, once, in the order that they were given.
+pub spec fn Entry.due_advice(self, at: Position) -> [Advice] {
+  range_list(0, @own_tracks.size)
+    .filter(index => (@own_tracks[index] else @track).verdicts[at].status == :applies)
+    .map(index => Advice {
+      workaround: @notice.workarounds[index].id,
+      text: @notice.workarounds[index].text,
+      verdict: (@own_tracks[index] else @track).verdicts[at],
+    })
+}
+
+// The notice's flag and then, if it applies, those of the workarounds that have marks.
+pub spec fn Entry.due_flags(self, at: Position) -> [Flag] {
+  verdict = @track.verdicts[at]
+  own: [Flag] = if is_in_doubt(verdict) { [Flag { notice: @notice.id, verdict }] } else { [] }
+  if verdict.status != :applies { return own }
+  own
+    + range_list(0, @own_tracks.size)
+      .filter(index => @own_tracks[index] is some(marked) and is_in_doubt(marked.verdicts[at]))
+      .map(index => Flag {
+        notice: @notice.id,
+        workaround: @notice.workarounds[index].id,
+        verdict: (@own_tracks[index] else @track).verdicts[at],
+      })
+}
+
+spec fn is_in_doubt(verdict: Verdict) -> Bool {
+  verdict.parents_disagree or verdict.depends_on_policy
 }
