@@ -121,6 +121,7 @@ pub fn Catalog.editions(self) -> [Text] { @lineage.names }
 // Says how one notice stands at an edition.
 pub fn Catalog.verdict(self, edition: Str, notice: Str) -> Verdict fails Refusal {
   claim succeeds == (@lineage.names.has(edition) and @entries.has(notice))
+  claim if fails reason { @lacks(reason, edition, [notice]) }
   claim if succeeds {
     result == @entries[notice].track.verdicts[@lineage.position(edition)]
   }
@@ -132,6 +133,7 @@ pub fn Catalog.verdict(self, edition: Str, notice: Str) -> Verdict fails Refusal
 // Says which notices affect an edition, how to work around them, and where its ancestry disagrees.
 pub fn Catalog.report(self, edition: Str) -> Report fails Refusal {
   claim succeeds == @lineage.names.has(edition)
+  claim if fails reason { @lacks(reason, edition, []) }
 
   // Each finding and flag that's due is there once, in order, and nothing else is.
   claim if succeeds {
@@ -183,6 +185,7 @@ pub fn Catalog.report(self, edition: Str) -> Report fails Refusal {
 // Shows the path that decided how a notice stands at an edition, whether or not it applies.
 pub fn Catalog.explain(self, edition: Str, notice: Str) -> Explanation fails Refusal {
   claim succeeds == (@lineage.names.has(edition) and @entries.has(notice))
+  claim if fails reason { @lacks(reason, edition, [notice]) }
   claim if succeeds {
     explains(result, @lineage, @entries[notice].track, @lineage.position(edition))
   }
@@ -195,6 +198,19 @@ pub fn Catalog.explain(self, edition: Str, notice: Str) -> Explanation fails Ref
 // this goes by those alone, even where its notice doesn't apply.
 pub fn Catalog.explain_workaround(self, edition: Str, notice: Str, workaround: Str) -> Explanation
     fails Refusal {
+  spec is_known = @entries.get(notice) is some(entry)
+    and entry.notice.workarounds.any(other => other.id == workaround)
+
+  claim succeeds == (@lineage.names.has(edition) and is_known)
+  claim if fails reason {
+    @lacks(reason, edition, [notice])
+      or (reason is :unknown_workaround(owner, id)
+        and owner == notice
+        and id == workaround
+        and @entries.has(notice)
+        and not is_known)
+  }
+
   claim if succeeds {
     entry = @entries[notice]
     any index, other in entry.notice.workarounds {
@@ -220,6 +236,7 @@ pub fn Catalog.explain_workaround(self, edition: Str, notice: Str, workaround: S
 pub fn Catalog.nearest_free(self, edition: Str, notices: [Text]) -> List<FreeEdition>
     fails Refusal {
   claim succeeds == (@lineage.names.has(edition) and notices.all(id => @entries.has(id)))
+  claim if fails reason { @lacks(reason, edition, notices) }
 
   // Each answer is a free descendant, and says how far away it is.
   claim if succeeds {
@@ -317,6 +334,15 @@ spec fn explains(
         step.edition == ancestry.names[path[index]]
           and step.parents_disagree == marked.verdicts[path[index]].parents_disagree
       }
+  }
+}
+
+// Whether a refusal names this edition or one of these notices, and it really is unknown.
+spec fn Catalog.lacks(self, reason: Refusal, edition: Str, notices: [Text]) -> Bool {
+  match reason {
+    :unknown_edition(name) => name == edition and not @lineage.names.has(name)
+    :unknown_notice(id) => notices.has(id) and not @entries.has(id)
+    else => false
   }
 }
 

@@ -48,6 +48,14 @@ test "a workaround has a deciding path of its own, or else its notice's" {
   expect catalog.explain_workaround("2.0", "leak", "glue") fails :unknown_workaround("leak", "glue")
 }
 
+test "a workaround is only explained for a known edition, and under its own notice" {
+  leak = Notice { id: "leak", marks: [:introduced("1.1")], workarounds: [tape()] }
+  catalog = Catalog(family(), [leak, Notice { id: "hum", marks: leak.marks }], :any_parent)
+  expect catalog.explain_workaround("9", "leak", "tape") fails :unknown_edition("9")
+  expect catalog.explain_workaround("2.0", "drip", "tape") fails :unknown_notice("drip")
+  expect catalog.explain_workaround("2.0", "hum", "tape") fails :unknown_workaround("hum", "tape")
+}
+
 test "workarounds are checked as notices are" {
   expect with_workarounds([tape(), tape()]) fails :duplicate_workaround("leak", "tape")
   expect with_workarounds([
