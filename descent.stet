@@ -36,6 +36,7 @@ fn steps_through(parents: [Position], steps: [Size?]) -> Size? {
 // one.
 pub fn nearest(steps: [Size?], is_wanted: [Bool]) -> List<Position> {
   require steps.size == is_wanted.size
+  claim every index in 1..result.size { result[index - 1] < result[index] }
   claim every at in result {
     at < steps.size and is_wanted[at] and steps[at] is some(count) and count > 0
   }

@@ -264,6 +264,13 @@ pub fn Catalog.nearest_free(self, edition: Str, notices: [Text]) -> List<FreeEdi
     }
   }
 
+  // They're in the order of `editions()`, so none is there twice.
+  claim if succeeds {
+    every index in 1..result.size {
+      @lineage.position(result[index - 1].edition) < @lineage.position(result[index].edition)
+    }
+  }
+
   steps = descent.steps_from(@lineage, @lineage.position(edition))
   var is_free = List.filled(steps.size, true), is_doubtful = List.filled(steps.size, false)
   for done, id in notices {

@@ -34,7 +34,9 @@ pub fn Track.deciding_path(self, lineage: Lineage, end: Position) -> List<Positi
     }
 
     invariant every step in 1..path.size {
-      lineage.parents[path[step - 1]].has(path[step]) and not @marks.has(path[step - 1])
+      lineage.parents[path[step - 1]].has(path[step])
+        and not @marks.has(path[step - 1])
+        and @first_alike(lineage, path[step - 1]) == path[step]
     }
 
     decreases at
@@ -70,7 +72,8 @@ pub spec fn Track.is_for(self, lineage: Lineage, marks: [Mark], policy: Policy) 
 }
 
 // The path starts at a mark, or at an edition with no parents. From there it goes from parent to
-// child until the end, with the same status all the way and past no other mark.
+// child until the end, with the same status all the way and past no other mark. At a merge,
+// it comes through the first parent that has that status.
 pub spec fn Track.is_deciding_path(
   self,
   lineage: Lineage,
@@ -82,14 +85,24 @@ pub spec fn Track.is_deciding_path(
     and (every at in path { at <= end and @verdicts[at].status == @verdicts[end].status })
     and (@marks.has(path[0]) or lineage.parents[path[0]].is_empty())
     and every step in 1..path.size {
-      lineage.parents[path[step]].has(path[step - 1]) and not @marks.has(path[step])
+      lineage.parents[path[step]].has(path[step - 1])
+        and not @marks.has(path[step])
+        and @first_alike(lineage, path[step]) == path[step - 1]
     }
 }
 
-// No mark is made up or misplaced, and each one that was given takes effect at its edition.
+spec fn Track.first_alike(self, lineage: Lineage, at: Position) -> Position? {
+  lineage.parents[at].first_where(parent => @verdicts[parent].status == @verdicts[at].status)
+}
+
+// No mark is made up or misplaced, and each one that was given takes effect at its edition. Of
+// several on one edition, the first is kept.
 pub spec fn are_placed(lineage: Lineage, marks: [Mark], placed: Map<Position, Mark>) -> Bool {
   (every at, mark in placed {
-    at < lineage.names.size and marks.has(mark) and is_on(mark, lineage.names[at])
+    at < lineage.names.size
+      and marks.has(mark)
+      and is_on(mark, lineage.names[at])
+      and marks.first_where(other => is_on(other, lineage.names[at])) == mark
   })
     and every mark in marks {
       any at, first in placed {
