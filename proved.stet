@@ -1,8 +1,11 @@
 // Laws about whole lineages, worded as the harm that must never happen. They hold for any verdicts
 // that follow the rules, as those in a Catalog do. Nothing imports this file.
 import ./descent { are_fewest_steps }
+import ./faults { are_sound, has_origin, is_fixed_at, is_true_of }
 import ./lineage { Lineage, Position }
+import ./origin { origin_at_start, origin_passes_on }
 import ./rules { Mark, Policy, Verdict, follows_rules }
+import ./track { Track }
 
 // Adding, changing or removing a mark, such as a fix, changes nothing outside its descendants.
 pub proof fn a_mark_reaches_only_descendants(
@@ -86,6 +89,107 @@ pub proof fn no_policy_decides_unnoticed(
     verdicts[parent].status == others[parent].status
   } by {
     no_policy_decides_unnoticed(lineage, marks, policy, verdicts, other_policy, others, parent)
+  }
+}
+
+// Nobody is sent to check a verdict for nothing. It says that it depends on the policy exactly
+// where the most and the least cautious policies differ on whether the notice applies.
+pub proof fn no_verdict_is_doubted_needlessly(
+  lineage: Lineage,
+  marks: Map<Position, Mark>,
+  policy: Policy,
+  verdicts: [Verdict],
+  most: [Verdict],
+  least: [Verdict],
+  at: Position,
+) {
+  require follows_rules(lineage, marks, policy, verdicts) and at < verdicts.size
+  require follows_rules(lineage, marks, :any_parent, most)
+  require follows_rules(lineage, marks, :all_parents, least)
+  claim lies_between(verdicts[at], most[at], least[at])
+  decreases at
+
+  prove every parent in lineage.parents[at] {
+    lies_between(verdicts[parent], most[parent], least[parent])
+  } by {
+    no_verdict_is_doubted_needlessly(lineage, marks, policy, verdicts, most, least, parent)
+  }
+}
+
+spec fn lies_between(verdict: Verdict, most: Verdict, least: Verdict) -> Bool {
+  if verdict.depends_on_policy { return most.status == :applies and least.status != :applies }
+  (most.status == :applies) == (verdict.status == :applies)
+    and (least.status == :applies) == (verdict.status == :applies)
+}
+
+// Editions with the same ancestry and the same kinds of mark get the same verdict, whatever they're
+// called and whatever order they were declared in. `twins` says where each is in the other lineage.
+pub proof fn names_and_order_decide_nothing(
+  policy: Policy,
+  lineage: Lineage,
+  marks: Map<Position, Mark>,
+  verdicts: [Verdict],
+  other: Lineage,
+  other_marks: Map<Position, Mark>,
+  others: [Verdict],
+  twins: [Position],
+  at: Position,
+) {
+  require follows_rules(lineage, marks, policy, verdicts) and at < verdicts.size
+  require follows_rules(other, other_marks, policy, others)
+  require twins.size == verdicts.size and every twin in twins { twin < others.size }
+  require every own, twin in twins {
+    other.parents[twin] == lineage.parents[own].map(parent => twins[parent])
+      and marks.has(own) == other_marks.has(twin)
+      and (marks.get(own) is some(:fixed(_))) == (other_marks.get(twin) is some(:fixed(_)))
+  }
+
+  claim verdicts[at] == others[twins[at]]
+  decreases at
+
+  prove every parent in lineage.parents[at] { verdicts[parent] == others[twins[parent]] } by {
+    names_and_order_decide_nothing(
+      policy, lineage, marks, verdicts, other, other_marks, others, twins, parent,
+    )
+  }
+}
+
+// No problem comes from nowhere. If the marks were accepted, then wherever it applies it has come
+// from an `introduced` or `reintroduced` mark, by descent and copies, and past no fix.
+pub proof fn every_problem_has_an_origin(
+  lineage: Lineage,
+  marks: [Mark],
+  policy: Policy,
+  track: Track,
+  at: Position,
+) {
+  require are_sound(lineage, marks) and track.is_for(lineage, marks, policy)
+  require at < track.verdicts.size and track.verdicts[at].status == :applies
+  claim has_origin(lineage, marks, at)
+  decreases at
+
+  prove not is_fixed_at(marks, lineage.names[at])
+
+  if track.marks.get(at) is some(mark) {
+    if mark is :carried_over(to, from) {
+      prove not is_true_of(:nothing_to_carry(to, from), lineage, marks)
+      prove every source, name in lineage.names {
+        if name == from and has_origin(lineage, marks, source) { has_origin(lineage, marks, at) }
+      } by {
+        origin_passes_on(lineage, marks, source)
+      }
+    } else {
+      origin_at_start(lineage, marks, at)
+    }
+
+    return
+  }
+
+  prove every parent in lineage.parents[at] {
+    if track.verdicts[parent].status == :applies { has_origin(lineage, marks, at) }
+  } by {
+    every_problem_has_an_origin(lineage, marks, policy, track, parent)
+    origin_passes_on(lineage, marks, parent)
   }
 }
 

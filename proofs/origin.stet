@@ -38,7 +38,7 @@ spec fn Search.is_right(self, routes: Routes) -> Bool {
     }
 }
 
-proof fn origin_at_start(lineage: Lineage, marks: [Mark], at: Position) {
+pub proof fn origin_at_start(lineage: Lineage, marks: [Mark], at: Position) {
   require at < lineage.names.size
     and begins_at(marks, lineage.names[at])
     and not is_fixed_at(marks, lineage.names[at])
@@ -47,7 +47,7 @@ proof fn origin_at_start(lineage: Lineage, marks: [Mark], at: Position) {
   origin_by(lineage, marks, at, Steps { count: 0 })
 }
 
-proof fn origin_passes_on(lineage: Lineage, marks: [Mark], from: Position) {
+pub proof fn origin_passes_on(lineage: Lineage, marks: [Mark], from: Position) {
   require has_origin(lineage, marks, from)
   claim every to in 0..lineage.names.size {
     if leads(lineage, marks, from, to) { has_origin(lineage, marks, to) }
