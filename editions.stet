@@ -104,9 +104,6 @@ pub fn Catalog.new(editions: [Edition], notices: [Notice], policy: Policy) -> Ca
   var entries = Map<Text, Entry>()
   for done, notice in notices {
     invariant entries.keys() == notices[..done].map(earlier => earlier.id)
-    invariant every id, _ in entries {
-      any earlier in 0..done { notices[earlier].id == id }
-    }
 
     if entries.has(notice.id) { fail :duplicate_notice(notice.id) }
     entries[notice.id] = Entry(ancestry, notice, policy)

@@ -22,12 +22,15 @@ pub spec fn is_true_of(fault: Fault, lineage: Lineage, marks: [Mark]) -> Bool {
   }
 }
 
+// The same as has_origin, for an edition's name.
 pub spec fn has_problem(lineage: Lineage, marks: [Mark], edition: Str) -> Bool {
   any at, name in lineage.names { name == edition and has_origin(lineage, marks, at) }
 }
 
+// Unlike an Int, this has no limit.
 pub spec data Steps { count: Int }
 
+// Whether the problem gets to an edition from where it began, in any number of steps.
 pub spec fn has_origin(lineage: Lineage, marks: [Mark], at: Int) -> Bool {
   any steps: Steps { comes_within(lineage, marks, at, steps.count) }
 }

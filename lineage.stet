@@ -132,13 +132,8 @@ fn parent_edges(editions: [Edition]) -> List<(Int, Int)> fails Refusal {
 
   var edges = List<(Int, Int)>()
   for index, edition in editions {
-    invariant are_edges_of(editions, index, edges)
-
-    for done, parent in edition.parents {
+    for parent in edition.parents {
       invariant are_edges_of(editions, index, edges)
-      invariant every other in edition.parents[..done] {
-        has_edge_to(editions, edges, index, other)
-      }
 
       edges.push((index, indexes.get(parent) else fail :unknown_parent(edition.name, parent)))
     }

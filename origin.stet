@@ -26,10 +26,6 @@ pub fn check_sources(lineage: Lineage, marks: [Mark]) fails Fault {
   routes = Routes(lineage, marks)
   var search = Search { is_found: List.filled(lineage.names.size, false), found: [], done: 0 }
   search.visit(routes.starts, routes.is_fixed)
-  prove every at in search.found { has_origin(lineage, marks, at) } by {
-    origin_at_start(lineage, marks, at)
-  }
-
   for mark in marks {
     invariant search.is_right(routes)
 

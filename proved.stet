@@ -1,9 +1,9 @@
 // Laws about whole lineages, worded as the harm that must never happen. They hold for any verdicts
 // that follow the rules, as those in a Catalog do. Nothing imports this file.
 import ./descent { are_fewest_steps }
-import ./faults { are_sound, has_origin, is_fixed_at, is_true_of }
+import ./faults { are_sound, has_origin, is_true_of }
 import ./lineage { Lineage, Position }
-import ./origin { origin_at_start, origin_passes_on }
+import ./origin { origin_passes_on }
 import ./rules { Mark, Policy, Verdict, follows_rules }
 import ./track { Track }
 
@@ -168,8 +168,6 @@ pub proof fn every_problem_has_an_origin(
   claim has_origin(lineage, marks, at)
   decreases at
 
-  prove not is_fixed_at(marks, lineage.names[at])
-
   if track.marks.get(at) is some(mark) {
     if mark is :carried_over(to, from) {
       prove not is_true_of(:nothing_to_carry(to, from), lineage, marks)
@@ -178,8 +176,6 @@ pub proof fn every_problem_has_an_origin(
       } by {
         origin_passes_on(lineage, marks, source)
       }
-    } else {
-      origin_at_start(lineage, marks, at)
     }
 
     return

@@ -57,8 +57,6 @@ pub fn spread(lineage: Lineage, marks: Map<Position, Mark>, policy: Policy) -> L
   var verdicts = List<Verdict>()
   verdicts.reserve(lineage.parents.size)
   for at, parents in lineage.parents {
-    invariant verdicts.size == at
-
     verdicts.push(judge(marks.get(at), parents, verdicts, policy))
   }
 

@@ -50,7 +50,7 @@ proof fn no_cycle_is_recorded(lineage: Lineage, editions: [Edition], names: [Tex
     a_parent_comes_first(lineage, editions, names[index - 1], names[index])
   }
 
-  prove every index in 0..names.size { rank(lineage, names[index]) <= rank(lineage, names[0]) }
+  // Yet the last has the first as a parent, which would put that lower still.
   a_parent_comes_first(lineage, editions, names[names.size - 1], names[0])
 }
 

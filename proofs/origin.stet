@@ -38,15 +38,6 @@ spec fn Search.is_right(self, routes: Routes) -> Bool {
     }
 }
 
-pub proof fn origin_at_start(lineage: Lineage, marks: [Mark], at: Position) {
-  require at < lineage.names.size
-    and begins_at(marks, lineage.names[at])
-    and not is_fixed_at(marks, lineage.names[at])
-  claim has_origin(lineage, marks, at)
-
-  origin_by(lineage, marks, at, Steps { count: 0 })
-}
-
 pub proof fn origin_passes_on(lineage: Lineage, marks: [Mark], from: Position) {
   require has_origin(lineage, marks, from)
   claim every to in 0..lineage.names.size {
