@@ -169,7 +169,7 @@ test "a sound world with a slip or two is judged rightly" (seed: u64) {
         else => if notice.workarounds.size > 0 {
           edit workaround = notice.workarounds[rng.below(notice.workarounds.size)]
           if rng.below(4) == 0 {
-            workaround.id = "tape"
+            workaround.id = ["tape", "clamp", "glue"][rng.below(3)]
           } else {
             slip_in_marks(edit workaround.marks, names, edit rng)
           }
