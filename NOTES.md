@@ -30,6 +30,8 @@
 5. The deciding path is a real line of descent, from the mark that decided to the edition.
 6. The nearest free descendants really are descendants and free, and none is nearer or left out.
 7. A workaround is offered only for an edition that its notice affects and that its own marks allow.
+8. Sound input is accepted under every policy, and a refusal says something true of its input.
+9. No problem comes from nowhere: each copy can be traced back to where the problem began.
 
 ## Other rules
 - Names and ids are compared byte for byte, and any text will do, even an empty one.
@@ -43,6 +45,8 @@
 - A carry-over is accepted if the problem can get to its source from an `introduced` or
   `reintroduced` mark, by descent and other carry-overs, with no fix on the way. One such line is
   enough, so every policy accepts the same input.
+- Input with several faults is refused for one of them. If a chain of copies has nothing to carry,
+  that's the first of them that's listed, which needn't be the head of the chain.
 - If one parent has a notice fixed and the others never had it, the merge has it fixed.
 - A workaround is flagged in a report only if it has marks of its own and its notice applies.
 - With no notices chosen, every edition is free, so the nearest are the edition's children.

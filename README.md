@@ -61,8 +61,8 @@ demo/main.stet is a longer example.
 
 A call fails with a `Refusal` if it's given a name that it doesn't know. `Catalog` also refuses a
 repeated name, a cycle, marks with no `introduced`, an edition where a problem both begins and ends,
-and a problem carried over from an edition that doesn't have it, or that would only have it because
-of that copy.
+and a problem carried over from an edition that doesn't have it under any policy, or that would only
+have it because of that copy.
 
 ## Marks, policies and flags
 
@@ -93,34 +93,53 @@ lists both kinds, including the notices that the policy cleared.
 
 A catalog works out all its verdicts when it's built, and keeps about 3 bytes for each pair of an
 edition and a notice (or a workaround that has marks). In bench/main.stet, 100,000 editions and
-1,000 notices took 1.6 s and 320 MB to build. A report then took under 1 ms, and `nearest_free` for
-all the notices took 70 ms.
+1,000 notices took 1.1 s and 340 MB to build. A report then took under 1 ms, and `nearest_free` for
+all the notices took 50 ms. Checking carry-overs may search the lineage once for each list of marks
+that has any. When every notice needed a full search, the build took 2 s.
 
 ## What's proved
 
-For any catalog that was accepted, and any call that returns:
+The proofs cover every call that doesn't panic, and take the claims of Stet's `graph` package and
+standard library as given.
 
+**What's accepted**
+
+- `Catalog` refuses its input exactly when it has one of the faults that are listed under Calls, and
+  the refusal is true of that input. So sound input is never refused, whatever the policy.
 - The catalog has exactly the editions, parents and notices that it was given, and no mark is lost
-  or misplaced.
+  or misplaced. Of several marks on one edition, the first is the one shown.
+- `report`, `verdict`, `explain`, `explain_workaround` and `nearest_free` fail exactly when a name
+  is unknown, and the refusal gives a name that is.
+
+**Verdicts,** on notices and on workarounds with marks
+
 - Every verdict follows from the edition's own mark, its parents' verdicts and the policy, and has
-  `parents_disagree` exactly when they do. A verdict without `depends_on_policy` has the same
-  status under every policy.
+  `parents_disagree` exactly when they do.
+- A verdict without `depends_on_policy` has the same status under every policy. One with it applies
+  under `:any_parent`, and doesn't under `:all_parents`.
 - A fix, like any mark, changes no verdict outside its edition and that edition's descendants.
 - A notice applies only where a line of descent with no fix on it leads from a place where the
-  problem began. Under `:any_parent`, it applies to all such editions.
-- A report has exactly the notices that apply, each with exactly the workarounds that apply, and it
-  leaves out no notice's flag.
-- A deciding path goes from parent to child, from the mark that it names (or from an edition with no
-  parents) to the edition, with one status all the way and past no other mark.
+  problem began or was copied to. Under `:any_parent`, it applies to all such editions.
+- Wherever it applies, it can be traced through parents and carry-overs, and past no fix, to an
+  `introduced` or `reintroduced` mark.
+- Two lineages with the same shape and the same kinds of mark in the same places get the same
+  verdicts, whatever their editions are called or the order that they were declared in.
+
+**Answers**
+
+- A report has exactly the notices that apply, each with its own summary and exactly the workarounds
+  that apply, and exactly the flags that are due on notices and on workarounds. Each is there once,
+  in the order given.
+- A deciding path, of a notice or a workaround, goes from parent to child, from the mark that it
+  names (or from an edition with no parents) to the edition, with one status all the way and past no
+  other mark. At a merge it comes through the first parent with that status.
 - `nearest_free` returns only free descendants, at their true distance, and misses none that's as
-  near or nearer.
-- `report`, `verdict`, `explain` and `nearest_free` fail exactly when a name is unknown.
+  near or nearer. Each is there once, in the order of `editions()`.
 
-These are only tested, by examples and against a plain model on random lineages: which input
-`Catalog` accepts and refuses, that renaming editions changes no answer, the order of answers, that
-a report has no extra flags, the flags on workarounds, that `depends_on_policy` is never set
-needlessly, and the printed text.
+**Only tested,** by examples and against a plain model: what `editions()` returns and in what order,
+that renaming editions changes no path and no order of `nearest_free`'s ties, that every policy
+gives the same refusal when several are true, and the printed text.
 
-Three internal assumptions are checked at run time, and would panic if they broke: that a status
-with no mark came from a parent, that a nearest edition has a distance, and that a cycle is made of
-declared editions.
+**Checked at run time,** with a panic if one broke: that a cycle which `graph` reports is real, that
+a status with no mark came from a parent, that a nearest edition has a distance, and that a lineage
+has at most 2^30 editions and 2^30 links to parents.
