@@ -127,6 +127,7 @@ standard library as given.
 
 **Answers**
 
+- `editions()` has each edition once, after all its parents.
 - A report has exactly the notices that apply, each with its own summary and exactly the workarounds
   that apply, and exactly the flags that are due on notices and on workarounds. Each is there once,
   in the order given.
@@ -136,7 +137,7 @@ standard library as given.
 - `nearest_free` returns only free descendants, at their true distance, and misses none that's as
   near or nearer. Each is there once, in the order of `editions()`.
 
-**Only tested,** by examples and against a plain model: what `editions()` returns and in what order,
+**Only tested,** by examples and against a plain model: the rest of the order of `editions()`,
 that renaming editions changes no path and no order of `nearest_free`'s ties, that every policy
 gives the same refusal when several are true, and the printed text.
 

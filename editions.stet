@@ -113,7 +113,18 @@ pub fn Catalog.new(editions: [Edition], notices: [Notice], policy: Policy) -> Ca
 }
 
 // The editions' names, in the order that they were given, except that parents come first.
-pub fn Catalog.editions(self) -> [Text] { @lineage.names }
+pub fn Catalog.editions(self) -> [Text] {
+  // Each edition is there once, at the position that the other calls' claims go by.
+  claim result.size == @lineage.names.size
+  claim every at, name in result { @lineage.position(name) == at }
+
+  // None comes ahead of a parent.
+  claim every at, parents in @lineage.parents {
+    every parent in parents { result[..at].has(@lineage.names[parent]) }
+  }
+
+  @lineage.names
+}
 
 // Says how one notice stands at an edition.
 pub fn Catalog.verdict(self, edition: Str, notice: Str) -> Verdict fails Refusal {
