@@ -99,8 +99,9 @@ that has any. When every notice needed a full search, the build took 2 s.
 
 ## What's proved
 
-The proofs cover every call that doesn't panic, and take the claims of Stet's `graph` package and
-standard library as given.
+The proofs take the claims of Stet's `graph` package and standard library as given. Short of running
+out of memory, every call ends, and no question that's put to a catalog panics. What's said here of
+building one covers the calls that don't panic. Checking and spreading a notice's marks never does.
 
 **What's accepted**
 
@@ -141,6 +142,5 @@ standard library as given.
 that renaming editions changes no path and no order of `nearest_free`'s ties, that every policy
 gives the same refusal when several are true, and the printed text.
 
-**Checked at run time,** with a panic if one broke: that a cycle which `graph` reports is real, that
-a status with no mark came from a parent, that a nearest edition has a distance, and that a lineage
-has at most 2^30 editions and 2^30 links to parents.
+**Checked at run time,** with a panic if one broke: that a cycle which `graph` reports is real, and
+that a lineage has at most 2^30 editions and 2^30 links to parents.

@@ -79,6 +79,8 @@ pub type Catalog { lineage: Lineage, pub readonly policy: Policy, entries: Map<T
 // Works out every verdict at once, so its time and memory grow with editions times notices.
 pub fn Catalog.new(editions: [Edition], notices: [Notice], policy: Policy) -> Catalog
     fails Refusal {
+  claim terminates
+
   // It fails exactly when some refusal is true of its input, and then with one that is.
   claim if succeeds {
     every reason: Refusal { not is_true_of_input(reason, editions, notices) }
@@ -114,6 +116,9 @@ pub fn Catalog.new(editions: [Edition], notices: [Notice], policy: Policy) -> Ca
 
 // The editions' names, in the order that they were given, except that parents come first.
 pub fn Catalog.editions(self) -> [Text] {
+  claim never panics
+  claim terminates
+
   // Each edition is there once, at the position that the other calls' claims go by.
   claim result.size == @lineage.names.size
   claim every at, name in result { @lineage.position(name) == at }
@@ -128,6 +133,8 @@ pub fn Catalog.editions(self) -> [Text] {
 
 // Says how one notice stands at an edition.
 pub fn Catalog.verdict(self, edition: Str, notice: Str) -> Verdict fails Refusal {
+  claim never panics
+  claim terminates
   claim succeeds == (@lineage.names.has(edition) and @entries.has(notice))
   claim if fails reason { @lacks(reason, edition, [notice]) }
   claim if succeeds {
@@ -140,6 +147,8 @@ pub fn Catalog.verdict(self, edition: Str, notice: Str) -> Verdict fails Refusal
 
 // Says which notices affect an edition, how to work around them, and where its ancestry disagrees.
 pub fn Catalog.report(self, edition: Str) -> Report fails Refusal {
+  claim never panics
+  claim terminates
   claim succeeds == @lineage.names.has(edition)
   claim if fails reason { @lacks(reason, edition, []) }
 
@@ -192,6 +201,8 @@ pub fn Catalog.report(self, edition: Str) -> Report fails Refusal {
 
 // Shows the path that decided how a notice stands at an edition, whether or not it applies.
 pub fn Catalog.explain(self, edition: Str, notice: Str) -> Explanation fails Refusal {
+  claim never panics
+  claim terminates
   claim succeeds == (@lineage.names.has(edition) and @entries.has(notice))
   claim if fails reason { @lacks(reason, edition, [notice]) }
   claim if succeeds {
@@ -209,6 +220,8 @@ pub fn Catalog.explain_workaround(self, edition: Str, notice: Str, workaround: S
   spec is_known = @entries.get(notice) is some(entry)
     and entry.notice.workarounds.any(other => other.id == workaround)
 
+  claim never panics
+  claim terminates
   claim succeeds == (@lineage.names.has(edition) and is_known)
   claim if fails reason {
     @lacks(reason, edition, [notice])
@@ -243,6 +256,8 @@ pub fn Catalog.explain_workaround(self, edition: Str, notice: Str, workaround: S
 // fewest steps away, in the order of `editions()`. The edition itself is never among them.
 pub fn Catalog.nearest_free(self, edition: Str, notices: [Text]) -> List<FreeEdition>
     fails Refusal {
+  claim never panics
+  claim terminates
   claim succeeds == (@lineage.names.has(edition) and notices.all(id => @entries.has(id)))
   claim if fails reason { @lacks(reason, edition, notices) }
 

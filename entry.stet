@@ -35,6 +35,7 @@ pub type Entry {
   }
 
 pub fn Entry.new(lineage: Lineage, notice: Notice, policy: Policy) -> Entry fails Refusal {
+  claim never panics
   claim if succeeds { result.notice == notice and result.is_for(lineage, policy) }
   claim if succeeds {
     every refusal: Refusal { not is_true_of_notice(refusal, lineage, notice) }
