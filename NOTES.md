@@ -13,13 +13,24 @@
    free edition on every line. An edition isn't its own descendant, so it's never in the answer.
 5. **Where does a workaround apply?** It belongs to a notice, and may have marks of its own, which
    follow the same rules and policy as a notice's. So under `any_parent`, a merge is offered a
-   workaround that works for only one of its parents, with a flag.
+   workaround that works for only one of its parents, with a flag. `explain_workaround` goes by
+   those marks alone, so it can say `applies` where the notice is fixed and `report` offers nothing.
+   It could instead give the notice's path there, but then nothing would show where the marks reach.
 6. **Does a reintroduction on one side of a merge beat an older fix on the other?** The parents
-   disagree, so the policy decides, and the ages of their marks play no part.
-7. **May a carry-over be its own source?** Taken as no. A copy from the edition itself, from its
-   descendant or round a circle of copies is refused, unless the source has the problem in some other
-   way too. Such a mark is likely a slip that leaves the intended edition called clear. If the problem
-   just came back, the mark for that is `reintroduced`.
+   disagree, so the policy decides, and the ages of their marks play no part. So under `fix_wins`,
+   even a fix from before the problem first began clears the merge, with a flag. The alternative is
+   to ignore a fix that the other side has already undone.
+7. **May a carry-over be its own source?** Only if the source has the problem in some other way too.
+   Otherwise a copy from the edition itself, from its descendant or round a circle of copies is
+   refused, as it's likely a slip that leaves the intended edition called clear. If the problem just
+   came back, the mark for that is `reintroduced`. The exception lets the likeliest slip through:
+   naming an affected source twice. That mark then overrules the policy at a merge, and its path
+   reads "carried over from 1.2 to 1.2". The alternative is to refuse every copy from an edition to
+   itself.
+8. **Should a fix that clears nothing be refused?** Taken as no, since a fix may be applied as a
+   precaution. But then a notice with its `introduced` and `fixed` editions swapped is accepted, and
+   the editions that really have the problem are called fixed, with no flag. The alternative is to
+   refuse a fix that has no other mark above it, and has an `introduced` mark below it.
 
 ## Rules that must always hold
 1. A fix clears only the edition that it names and that edition's descendants.
@@ -35,16 +46,22 @@
 
 ## Other rules
 - Names and ids are compared byte for byte, and any text will do, even an empty one.
+- Printed paths and refusals are for people. They don't escape names, and paths and cycles don't
+  quote them, so a program should read the fields.
 - Editions are listed in the order that they were given, except that parents move ahead of their
-  children. Notices and workarounds keep the order that they were given in.
+  children. Those that move come in the order that their child lists them, as far as their own
+  ancestry allows. Notices and workarounds keep the order that they were given in.
 - Where several parents have an edition's status, its deciding path takes the first one listed. So a
   verdict can depend on the policy through a merge that isn't on its path.
 - A path starts at a `carried_over` mark and names its source, but doesn't go on through the source.
+  A caller that goes on by explaining each source may come back to the same mark.
 - A mark that repeats what's already so is accepted, such as a fix where there was no problem, or a
-  reintroduction with no fix before it. Of several agreeing marks on one edition, the first is shown.
+  reintroduction with no fix before it. Of several agreeing marks on one edition, the first is
+  shown.
 - A carry-over is accepted if the problem can get to its source from an `introduced` or
   `reintroduced` mark, by descent and other carry-overs, with no fix on the way. One such line is
-  enough, so every policy accepts the same input.
+  enough, so every policy accepts the same input. The copy is affected, with no flag for its source,
+  even if the policy clears that source.
 - Input with several faults is refused for one of them. If a chain of copies has nothing to carry,
   that's the first of them that's listed, which needn't be the head of the chain.
 - If one parent has a notice fixed and the others never had it, the merge has it fixed.

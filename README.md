@@ -55,7 +55,7 @@ demo/main.stet is a longer example.
 | `report(edition)` | The notices that affect it, each with its workarounds, and its flags. |
 | `verdict(edition, notice)` | `:applies`, `:fixed` or `:absent`, and whether it's flagged. |
 | `explain(edition, notice)` | The verdict, the mark that decided it, and the path from that mark. |
-| `explain_workaround(edition, notice, workaround)` | The same for a workaround. |
+| `explain_workaround(edition, notice, workaround)` | The same for a workaround's own marks, or for its notice if it has none. |
 | `nearest_free(edition, notices)` | The descendants free of all those notices that are the fewest steps away, with all ties. |
 | `editions()` | The editions' names, parents first. |
 
@@ -76,7 +76,9 @@ An edition's own mark decides it. Without one, it inherits from its parents.
 | `:carried_over(to, from)` | It was copied into `to` from another edition. |
 
 A workaround with no marks applies wherever its notice does. To narrow that, mark it `introduced`
-where it starts to work, and `fixed` where it stops.
+where it starts to work, and `fixed` where it stops. Use `report` to learn where one is offered. The
+verdict and path of a workaround with marks go by those marks alone, so `explain_workaround` can say
+`:applies` at an edition that its notice doesn't affect.
 
 | Policy | If a notice applies to some parents and not to others |
 |-|-|
@@ -94,8 +96,9 @@ lists both kinds, including the notices that the policy cleared.
 A catalog works out all its verdicts when it's built, and keeps about 3 bytes for each pair of an
 edition and a notice (or a workaround that has marks). In bench/main.stet, 100,000 editions and
 1,000 notices took 1.1 s and 340 MB to build. A report then took under 1 ms, and `nearest_free` for
-all the notices took 50 ms. Checking carry-overs may search the lineage once for each list of marks
-that has any. When every notice needed a full search, the build took 2 s.
+all the notices took 50 ms. That call goes through the whole lineage, however near the answer is,
+which took 1 ms for one notice. Checking carry-overs may search the lineage once for each list of
+marks that has any. When every notice needed a full search, the build took 2 s.
 
 ## What's proved
 

@@ -114,7 +114,8 @@ pub fn Catalog.new(editions: [Edition], notices: [Notice], policy: Policy) -> Ca
   Catalog { lineage: ancestry, policy, entries }
 }
 
-// The editions' names, in the order that they were given, except that parents come first.
+// The editions' names, in the order that they were given, except that parents come first. Those
+// that move ahead come in the order that their child lists them, each after its own parents.
 pub fn Catalog.editions(self) -> [Text] {
   claim never panics
   claim terminates

@@ -14,6 +14,10 @@ test "a parent may be declared after its child" {
   expect lineage.parents == [[], [0], [1], []]
 }
 
+test "parents that move ahead come in the order that their child lists them" {
+  expect Lineage([edition("m", ["b", "a"]), edition("a"), edition("b")]).names == ["b", "a", "m"]
+}
+
 expect Lineage([]).names.is_empty()
 expect Lineage([edition("a"), edition("a", ["a"])]) fails :duplicate_edition("a")
 expect Lineage([edition("a", ["typo"])]) fails :unknown_parent("a", "typo")

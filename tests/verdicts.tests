@@ -26,6 +26,12 @@ test "every policy accepts a copy from an edition that only some call affected" 
   expect with_leak(marks, each(Policy.all)).verdict("lite-2", "leak").applies()
 }
 
+test "a copy settles a merge whatever the policy, even if the merge is its source" {
+  marks: List<Mark> = [:introduced("1.1"), :fixed("1.2"), :carried_over("3.0", "3.0")]
+  verdict = with_leak(marks, each(Policy.all)).verdict("3.1", "leak")
+  expect verdict.applies() and not verdict.is_flagged()
+}
+
 test "a copy can't be its own source" {
   policy = each(Policy.all)
   start = Mark.introduced("1.1")
@@ -76,6 +82,19 @@ test "marks that repeat what's already so are accepted" {
   ])
 
   expect affected(catalog) == ["lite-1", "lite-2"]
+}
+
+test "under fix_wins, a fix from before the problem began clears a merge, which is flagged" {
+  marks: List<Mark> = [:introduced("2.0")]
+  expect with_leak(marks, :fix_wins).verdict("3.0", "leak").applies()
+  verdict = with_leak(marks + [Mark.fixed("1.0")], :fix_wins).verdict("3.0", "leak")
+  expect verdict.status == :fixed and verdict.parents_disagree
+}
+
+test "a fix above the only introduction is accepted, and flags nothing between them" {
+  catalog = with_leak([:introduced("lite-2"), :fixed("1.0")])
+  expect affected(catalog) == ["lite-2"]
+  expect catalog.report("lite-1").flags.is_empty()
 }
 
 test "marks that make no sense are refused" {

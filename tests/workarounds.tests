@@ -48,6 +48,14 @@ test "a workaround has a deciding path of its own, or else its notice's" {
   expect catalog.explain_workaround("2.0", "leak", "glue") fails :unknown_workaround("leak", "glue")
 }
 
+test "a workaround's own marks explain it even where its notice doesn't apply" {
+  catalog = with_workarounds([tape(), clamp()])
+  expect offered(catalog, "1.3").is_empty()
+  expect "{catalog.explain_workaround("1.3", "leak", "tape")}" == "fixed at 1.3"
+  expect "{catalog.explain_workaround("1.3", "leak", "clamp")}"
+    == "introduced at 1.0 -> 1.1 -> 1.2 -> 1.3"
+}
+
 test "a workaround is only explained for a known edition, and under its own notice" {
   leak = Notice { id: "leak", marks: [:introduced("1.1")], workarounds: [tape()] }
   catalog = Catalog(family(), [leak, Notice { id: "hum", marks: leak.marks }], :any_parent)
