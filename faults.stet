@@ -19,6 +19,25 @@ pub spec fn is_true_of(fault: Fault, lineage: Lineage, marks: [Mark]) -> Bool {
         or any mark in marks { mark is :carried_over(to, _) and to == name })
     :nothing_to_carry(to, from) =>
       is_copied(marks, to, from) and not has_problem(lineage, marks, from)
+    :fixed_before_introduced(name) => is_fixed_at(marks, name) and any at, own in lineage.names {
+      own == name
+        and not is_marked_above(lineage, marks, at)
+        and is_introduced_below(lineage, marks, at)
+    }
+  }
+}
+
+// Whether one of an edition's ancestors has a mark of any kind.
+pub spec fn is_marked_above(lineage: Lineage, marks: [Mark], at: Int) -> Bool {
+  any above, name in lineage.names {
+    above != at and lineage.is_at_or_below(at, above) and any mark in marks { is_on(mark, name) }
+  }
+}
+
+// Whether one of an edition's descendants has an `introduced` mark.
+pub spec fn is_introduced_below(lineage: Lineage, marks: [Mark], at: Int) -> Bool {
+  any below, name in lineage.names {
+    below != at and lineage.is_at_or_below(below, at) and is_introduced_at(marks, name)
   }
 }
 
@@ -61,6 +80,10 @@ pub spec fn begins_at(marks: [Mark], edition: Str) -> Bool {
   }
 }
 
+pub spec fn is_introduced_at(marks: [Mark], edition: Str) -> Bool {
+  any mark in marks { mark is :introduced(name) and name == edition }
+}
+
 pub spec fn is_fixed_at(marks: [Mark], edition: Str) -> Bool {
   any mark in marks { mark is :fixed(name) and name == edition }
 }
@@ -68,6 +91,13 @@ pub spec fn is_fixed_at(marks: [Mark], edition: Str) -> Bool {
 pub spec fn is_copied(marks: [Mark], target: Str, source: Str) -> Bool {
   any mark in marks {
     mark is :carried_over(to, from) and to == target and from == source
+  }
+}
+
+pub spec fn is_on(mark: Mark, edition: Str) -> Bool {
+  match mark {
+    :introduced(name) | :fixed(name) | :reintroduced(name) => name == edition
+    :carried_over(to, _) => to == edition
   }
 }
 

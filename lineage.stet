@@ -193,6 +193,7 @@ spec fn Lineage.records_at(self, at: Int, edition: Edition) -> Bool {
 
 // Whether an edition is the ancestor itself, or one of its descendants.
 pub spec fn Lineage.is_at_or_below(self, at: Int, ancestor: Int) -> Bool {
+  claim if result { 0 <= ancestor <= at }
   decreases at
 
   0 <= at < @parents.size

@@ -1,11 +1,11 @@
 // Laws about whole lineages, worded as the harm that must never happen. They hold for any verdicts
 // that follow the rules, as those in a Catalog do. Nothing imports this file.
 import ./descent { are_fewest_steps }
-import ./faults { are_sound, has_origin, is_true_of }
+import ./faults { are_sound, has_origin, is_introduced_below, is_true_of }
 import ./lineage { Lineage, Position }
 import ./origin { origin_passes_on }
 import ./rules { Mark, Policy, Verdict, follows_rules }
-import ./track { Track }
+import ./track { Track, every_mark_leaves_a_trace, introductions_are_below_parents }
 
 // Adding, changing or removing a mark, such as a fix, changes nothing outside its descendants.
 pub proof fn a_mark_reaches_only_descendants(
@@ -187,6 +187,43 @@ pub proof fn every_problem_has_an_origin(
     every_problem_has_an_origin(lineage, marks, policy, track, parent)
     origin_passes_on(lineage, marks, parent)
   }
+}
+
+// Whether an edition or one of its ancestors is marked as having the problem.
+pub spec fn has_had_problem(lineage: Lineage, marks: Map<Position, Mark>, at: Position) -> Bool {
+  decreases at
+
+  if at >= lineage.parents.size { return false }
+  (marks.get(at) is some(mark) and mark is not :fixed(_))
+    or any parent in lineage.parents[at] { has_had_problem(lineage, marks, parent) }
+}
+
+// Nothing is called fixed before the problem ever began. If the marks were accepted, an edition
+// that leads to an `introduced` mark is `absent`, unless it or an ancestor has had the problem.
+pub proof fn nothing_is_fixed_before_it_began(
+  lineage: Lineage,
+  marks: [Mark],
+  policy: Policy,
+  track: Track,
+  at: Position,
+) {
+  require are_sound(lineage, marks) and track.is_for(lineage, marks, policy)
+  require at < track.verdicts.size and is_introduced_below(lineage, marks, at)
+  claim has_had_problem(lineage, track.marks, at)
+    or (track.verdicts[at].status == :absent and not track.verdicts[at].depends_on_policy)
+
+  decreases at
+
+  introductions_are_below_parents(lineage, marks, at)
+  prove every parent in lineage.parents[at] {
+    has_had_problem(lineage, track.marks, parent)
+      or (track.verdicts[parent].status == :absent and not track.verdicts[parent].depends_on_policy)
+  } by {
+    nothing_is_fixed_before_it_began(lineage, marks, policy, track, parent)
+  }
+
+  every_mark_leaves_a_trace(lineage, marks, policy, track, at)
+  prove not is_true_of(:fixed_before_introduced(lineage.names[at]), lineage, marks)
 }
 
 // Whether a line of descent of exactly this many steps leads from start down to an edition.

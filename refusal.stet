@@ -23,6 +23,9 @@ pub type Fault =
   // The problem was carried over from an edition that doesn't have it under any policy, or
   // would only have it by copies that go round in a circle.
   | nothing_to_carry(to: Text, from: Text)
+  // This edition's fix has no mark above it and an `introduced` mark below it, as when the two
+  // were swapped.
+  | fixed_before_introduced(Text)
 
 pub Refusal is Shown {
   fn text(self) -> Text {
@@ -49,6 +52,7 @@ pub Fault is Shown {
       :contradiction(name) => "both begins and ends at \"{name}\""
       :nothing_to_carry(to, from) =>
         "is carried to \"{to}\" from \"{from}\", where it doesn't apply"
+      :fixed_before_introduced(name) => "is fixed at \"{name}\" before it was introduced"
     }
   }
 }

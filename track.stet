@@ -1,6 +1,8 @@
 // One list of marks, checked against a lineage and spread down it.
-import ./faults { are_sound, is_true_of }
-import ./lineage { Lineage, Position }
+part proofs/track
+
+import ./faults { are_sound, is_introduced_below, is_marked_above, is_on, is_true_of }
+import ./lineage { Lineage, Position, descent_passes_up }
 import ./origin
 import ./refusal { Fault }
 import ./rules { Mark, Policy, Verdict, follows_rules, spread }
@@ -111,11 +113,4 @@ pub spec fn are_placed(lineage: Lineage, marks: [Mark], placed: Map<Position, Ma
           and (first is :fixed(_)) == (mark is :fixed(_))
       }
     }
-}
-
-spec fn is_on(mark: Mark, edition: Str) -> Bool {
-  match mark {
-    :introduced(name) | :fixed(name) | :reintroduced(name) => name == edition
-    :carried_over(to, _) => to == edition
-  }
 }

@@ -61,3 +61,17 @@ proof fn a_parent_comes_first(lineage: Lineage, editions: [Edition], child: Str,
 }
 
 spec fn rank(lineage: Lineage, name: Str) -> Int { lineage.positions.get(name) else 0 }
+
+pub proof fn descent_passes_up(lineage: Lineage, below: Int, at: Position, parent: Position) {
+  require at < lineage.parents.size and lineage.parents[at].has(parent)
+  claim if lineage.is_at_or_below(below, at) { lineage.is_at_or_below(below, parent) }
+  decreases below
+
+  if not lineage.is_at_or_below(below, at) { return }
+  prove lineage.is_at_or_below(parent, parent)
+  prove every next in lineage.parents[below] {
+    if lineage.is_at_or_below(next, at) { lineage.is_at_or_below(next, parent) }
+  } by {
+    descent_passes_up(lineage, next, at, parent)
+  }
+}

@@ -1,7 +1,7 @@
 // Compares what a Catalog accepts with a plain list of all that's wrong with its input.
 import editions { Catalog, Edition, Fault, Mark, Notice, Policy, Refusal }
 import random
-import ./worlds { random_world }
+import ./worlds { is_too_early, random_world }
 
 // Whether the names are of editions that each have the next as a parent, round to the first.
 fn is_cycle(editions: [Edition], names: [Text]) -> Bool {
@@ -35,7 +35,10 @@ fn faults(editions: [Edition], marks: [Mark]) -> List<Fault> {
   if not marks.any(mark => mark is :introduced(_)) { found.push(:never_introduced) }
   for mark in marks {
     match mark {
-      :fixed(name) => named.push(name)
+      :fixed(name) => {
+        named.push(name)
+        if is_too_early(editions, marks, name) { found.push(:fixed_before_introduced(name)) }
+      }
       :introduced(name) | :reintroduced(name) => {
         named.push(name)
         if marks.has(:fixed(name)) { found.push(:contradiction(name)) }
@@ -178,5 +181,21 @@ test "a sound world with a slip or two is judged rightly" (seed: u64) {
     }
 
     expect is_judged_rightly(editions, notices)
+  }
+}
+
+test "a sound list with two marks' editions swapped is judged rightly" (seed: u64) {
+  world = random_world(seed)
+  for notice in world.notices {
+    for first, mark in notice.marks {
+      for second, other in notice.marks {
+        :introduced(start) = mark else continue
+        :fixed(end) = other else continue
+        var marks = copy notice.marks
+        marks[first] = :introduced(end)
+        marks[second] = :fixed(start)
+        expect is_judged_rightly(world.editions(), [Notice { id: "leak", marks }])
+      }
+    }
   }
 }

@@ -66,8 +66,41 @@ fn World.random_marks(self, edit rng: random.Rng) -> List<Mark> {
     marks.push(:carried_over(@names[to], @names[sources[rng.below(sources.size)]]))
   }
 
+  // Dropping a fix that's too early may leave the next one with no mark above it.
+  editions = @editions()
+  while marks.find_where(mark => mark is :fixed(name) and is_too_early(editions, marks, name))
+      is some(index) {
+    marks.remove(index)
+  }
+
   rng.shuffle(edit marks)
   marks
+}
+
+// Whether a fix at this edition would have no mark above it, and an `introduced` mark below it.
+pub fn is_too_early(editions: [Edition], marks: [Mark], fix: Text) -> Bool {
+  above = ancestors(editions, fix)
+  not marks.any(mark => above.has(edition_of(mark)))
+    and marks.any(mark => mark is :introduced(name) and ancestors(editions, name).has(fix))
+}
+
+// The editions needn't be sound, so this goes up no more generations than there are editions.
+fn ancestors(editions: [Edition], name: Text) -> List<Text> {
+  var found = List<Text>()
+  for _ in editions {
+    for edition in editions {
+      if edition.name != name and not found.has(edition.name) { continue }
+      for parent in edition.parents { found.push_unique(parent) }
+    }
+  }
+
+  found
+}
+
+fn edition_of(mark: Mark) -> Str {
+  match mark {
+    :introduced(name) | :fixed(name) | :reintroduced(name) | :carried_over(name, _) => name
+  }
 }
 
 pub fn World.editions(self) -> List<Edition> {
@@ -93,10 +126,7 @@ fn World.list(self, at: Int, edit listed: List<Int>) {
 }
 
 fn World.mark(self, marks: [Mark], at: Int) -> Mark? {
-  marks.first_where(mark => match mark {
-    :introduced(name) | :fixed(name) | :reintroduced(name) => name == @names[at]
-    :carried_over(to, _) => to == @names[at]
-  })
+  marks.first_where(mark => edition_of(mark) == @names[at])
 }
 
 fn World.status(self, marks: [Mark], at: Int, policy: Policy) -> Status {
