@@ -27,10 +27,6 @@
    naming an affected source twice. That mark then overrules the policy at a merge, and its path
    reads "carried over from 1.2 to 1.2". The alternative is to refuse every copy from an edition to
    itself.
-8. **Should a fix that clears nothing be refused?** Taken as no, since a fix may be applied as a
-   precaution. But then a notice with its `introduced` and `fixed` editions swapped is accepted, and
-   the editions that really have the problem are called fixed, with no flag. The alternative is to
-   refuse a fix that has no other mark above it, and has an `introduced` mark below it.
 
 ## Rules that must always hold
 1. A fix clears only the edition that it names and that edition's descendants.
@@ -41,8 +37,10 @@
 5. The deciding path is a real line of descent, from the mark that decided to the edition.
 6. The nearest free descendants really are descendants and free, and none is nearer or left out.
 7. A workaround is offered only for an edition that its notice affects and that its own marks allow.
-8. Sound input is accepted under every policy, and a refusal says something true of its input.
+8. A catalog is refused exactly when its input has one of the faults that README.md lists, under
+   every policy, and the refusal is true of that input.
 9. No problem comes from nowhere: each copy can be traced back to where the problem began.
+10. A fix with no mark on any ancestor has no `introduced` mark on any descendant.
 
 ## Other rules
 - Names and ids are compared byte for byte, and any text will do, even an empty one.
@@ -55,9 +53,9 @@
   verdict can depend on the policy through a merge that isn't on its path.
 - A path starts at a `carried_over` mark and names its source, but doesn't go on through the source.
   A caller that goes on by explaining each source may come back to the same mark.
-- A mark that repeats what's already so is accepted, such as a fix where there was no problem, or a
-  reintroduction with no fix before it. Of several agreeing marks on one edition, the first is
-  shown.
+- A mark that repeats what's already so is accepted, such as a reintroduction with no fix before it,
+  or a fix where there was no problem, unless it breaks rule 10. Of several agreeing marks on one
+  edition, the first is shown.
 - A carry-over is accepted if the problem can get to its source from an `introduced` or
   `reintroduced` mark, by descent and other carry-overs, with no fix on the way. One such line is
   enough, so every policy accepts the same input. The copy is affected, with no flag for its source,

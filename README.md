@@ -60,9 +60,18 @@ demo/main.stet is a longer example.
 | `editions()` | The editions' names, parents first. |
 
 A call fails with a `Refusal` if it's given a name that it doesn't know. `Catalog` also refuses a
-repeated name, a cycle, marks with no `introduced`, an edition where a problem both begins and ends,
-and a problem carried over from an edition that doesn't have it under any policy, or that would only
-have it because of that copy.
+repeated name, a cycle, and these faults in a notice's or a workaround's marks, under every policy:
+
+| Fault | What's wrong |
+|-|-|
+| `:never_introduced` | No mark is `introduced`. |
+| `:contradiction(edition)` | The problem both begins and ends there. |
+| `:nothing_to_carry(to, from)` | The source doesn't have the problem under any policy, or would only have it because of that copy. |
+| `:fixed_before_introduced(edition)` | Its fix has no mark of that list on any ancestor, and an `introduced` mark on a descendant, as when the two were swapped. `reintroduced` and `carried_over` don't count as `introduced`. |
+
+Any other fix that clears nothing is accepted, since it may be a precaution. So **not every swap is
+caught.** The input can't show one between two separate lines, or one whose fix has another mark
+above it, and the editions that have the problem may then be called fixed, with no flag.
 
 ## Marks, policies and flags
 
@@ -98,7 +107,8 @@ edition and a notice (or a workaround that has marks). In bench/main.stet, 100,0
 1,000 notices took 1.1 s and 340 MB to build. A report then took under 1 ms, and `nearest_free` for
 all the notices took 50 ms. That call goes through the whole lineage, however near the answer is,
 which took 1 ms for one notice. Checking carry-overs may search the lineage once for each list of
-marks that has any. When every notice needed a full search, the build took 2 s.
+marks that has any. When every notice needed a full search, the build took 2 s. A list with a fix
+that has no mark above it takes one more pass, which adds little.
 
 ## What's proved
 
@@ -126,6 +136,8 @@ building one covers the calls that don't panic. Checking and spreading a notice'
   problem began or was copied to. Under `:any_parent`, it applies to all such editions.
 - Wherever it applies, it can be traced through parents and carry-overs, and past no fix, to an
   `introduced` or `reintroduced` mark.
+- Nothing is called fixed before the problem began: an ancestor of an `introduced` mark is absent,
+  unless it or one of its own ancestors is marked as having the problem.
 - Two lineages with the same shape and the same kinds of mark in the same places get the same
   verdicts, whatever their editions are called or the order that they were declared in.
 

@@ -222,7 +222,7 @@ pub proof fn nothing_is_fixed_before_it_began(
     nothing_is_fixed_before_it_began(lineage, marks, policy, track, parent)
   }
 
-  every_mark_leaves_a_trace(lineage, marks, policy, track, at)
+  every_mark_leaves_a_trace(lineage, marks, track, at)
   prove not is_true_of(:fixed_before_introduced(lineage.names[at]), lineage, marks)
 }
 

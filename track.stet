@@ -1,8 +1,10 @@
 // One list of marks, checked against a lineage and spread down it.
 part proofs/track
 
-import ./faults { are_sound, is_introduced_below, is_marked_above, is_on, is_true_of }
-import ./lineage { Lineage, Position, descent_passes_up }
+import ./faults {
+  are_sound, is_fixed_at, is_introduced_at, is_introduced_below, is_marked_above, is_on, is_true_of,
+}
+import ./lineage { Lineage, Position, descent_passes_up, descent_starts_at_a_child }
 import ./origin
 import ./refusal { Fault }
 import ./rules { Mark, Policy, Verdict, follows_rules, spread }
@@ -17,7 +19,103 @@ pub fn Track.new(lineage: Lineage, marks: [Mark], policy: Policy) -> Track fails
   placed = place(lineage, marks)
   if not marks.any(mark => mark is :introduced(_)) { fail :never_introduced }
   if marks.any(mark => mark is :carried_over(_, _)) { origin.check_sources(lineage, marks) }
-  Track { marks: placed, verdicts: spread(lineage, placed, policy) }
+  track = Track { marks: placed, verdicts: spread(lineage, placed, policy) }
+  track.check_fixes(lineage, marks)
+  track
+}
+
+// Refuses a fix that has no mark above it and an `introduced` mark below it. Most lists have no fix
+// of the first kind, and those need no further pass through the lineage.
+fn Track.check_fixes(self, lineage: Lineage, marks: [Mark]) fails Fault {
+  proved require any policy: Policy { @is_for(lineage, marks, policy) }
+  claim if fails fault { is_true_of(fault, lineage, marks) }
+  claim if succeeds {
+    every name: Text {
+      not is_true_of(:fixed_before_introduced(name), lineage, marks)
+    }
+  }
+
+  fixes = @first_fixes(lineage, marks)
+  if fixes.is_empty() { return }
+  leads = leads_to_introduction(lineage, marks)
+  if fixes.first_where(at => leads[at]) is some(at) {
+    fail :fixed_before_introduced(lineage.names[at])
+  }
+}
+
+// Returns the editions that have a fix, and no mark above it.
+fn Track.first_fixes(self, lineage: Lineage, marks: [Mark]) -> List<Position> {
+  proved require any policy: Policy { @is_for(lineage, marks, policy) }
+  claim every at in result { at < lineage.names.size }
+  claim every at, name in lineage.names {
+    result.has(at) == (is_fixed_at(marks, name) and not is_marked_above(lineage, marks, at))
+  }
+
+  var found = List<Position>()
+  for at, mark in @marks {
+    invariant every other in found { other < lineage.names.size }
+    invariant every other in 0..lineage.names.size {
+      found.has(other)
+        == (not _rest.has(other)
+          and @marks.get(other) is some(:fixed(_))
+          and not is_marked_above(lineage, marks, other))
+    }
+
+    proof every_mark_leaves_a_trace(lineage, marks, self, at)
+    if mark is :fixed(_) and lineage.parents[at].all(parent => is_untouched(@verdicts[parent])) {
+      found.push(at)
+    }
+  }
+
+  found
+}
+
+// Whether there's no mark on the edition or above it. A policy can make a problem absent below its
+// mark, but then the verdict depends on the policy.
+fn is_untouched(verdict: Verdict) -> Bool {
+  verdict.status == :absent and not verdict.depends_on_policy
+}
+
+// Says for each edition whether it or a descendant has an `introduced` mark. This takes all the
+// marks, since a track keeps only the first on each edition.
+fn leads_to_introduction(lineage: Lineage, marks: [Mark]) -> List<Bool> fails Fault {
+  claim if fails fault { is_true_of(fault, lineage, marks) }
+  claim if succeeds {
+    result.size == lineage.names.size
+      and every at, leads in result { leads == is_introduced_at_or_below(lineage, marks, at) }
+  }
+
+  var leads = List.filled(lineage.names.size, false)
+  for done, mark in marks {
+    invariant leads.size == lineage.names.size
+    invariant every at, name in lineage.names { leads[at] == is_introduced_at(marks[..done], name) }
+
+    if mark is :introduced(name) { leads[lineage.locate(name)] = true }
+  }
+
+  // Children come last, so one pass backward is enough.
+  proof introductions_come_by_children(lineage, marks)
+  for at in reverse 0..lineage.names.size {
+    invariant leads.size == lineage.names.size
+    invariant every other, name in lineage.names {
+      leads[other]
+        == (is_introduced_at(marks, name) or has_child_leading(lineage, marks, other, at))
+    }
+
+    prove leads[at] == is_introduced_at_or_below(lineage, marks, at)
+    if not leads[at] { continue }
+    spec before = leads
+    for done, parent in lineage.parents[at] {
+      invariant leads.size == before.size
+      invariant every other, was in before {
+        leads[other] == (was or lineage.parents[at][..done].has(other))
+      }
+
+      leads[parent] = true
+    }
+  }
+
+  leads
 }
 
 // Returns the editions that handed a status down to this one, oldest first. Where several parents

@@ -75,3 +75,25 @@ pub proof fn descent_passes_up(lineage: Lineage, below: Int, at: Position, paren
     descent_passes_up(lineage, next, at, parent)
   }
 }
+
+pub proof fn descent_starts_at_a_child(lineage: Lineage, below: Int, at: Position) {
+  claim if below != at and lineage.is_at_or_below(below, at) {
+    any child, parents in lineage.parents {
+      parents.has(at) and lineage.is_at_or_below(below, child)
+    }
+  }
+
+  decreases below
+
+  if below == at or not lineage.is_at_or_below(below, at) { return }
+  prove lineage.is_at_or_below(below, below)
+  prove every next in lineage.parents[below] {
+    if next != at and lineage.is_at_or_below(next, at) {
+      any child, parents in lineage.parents {
+        parents.has(at) and lineage.is_at_or_below(next, child)
+      }
+    }
+  } by {
+    descent_starts_at_a_child(lineage, next, at)
+  }
+}

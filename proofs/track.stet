@@ -5,11 +5,11 @@ part of track
 pub proof fn every_mark_leaves_a_trace(
   lineage: Lineage,
   marks: [Mark],
-  policy: Policy,
   track: Track,
   at: Position,
 ) {
-  require track.is_for(lineage, marks, policy) and at < track.verdicts.size
+  require any policy: Policy { track.is_for(lineage, marks, policy) }
+  require at < track.verdicts.size
   claim is_marked_above(lineage, marks, at) == any parent in lineage.parents[at] {
     track.verdicts[parent].status != :absent or track.verdicts[parent].depends_on_policy
   }
@@ -23,7 +23,7 @@ pub proof fn every_mark_leaves_a_trace(
     (track.marks.has(parent) or is_marked_above(lineage, marks, parent))
       == (track.verdicts[parent].status != :absent or track.verdicts[parent].depends_on_policy)
   } by {
-    every_mark_leaves_a_trace(lineage, marks, policy, track, parent)
+    every_mark_leaves_a_trace(lineage, marks, track, parent)
   }
 
   marks_above_come_by_parents(lineage, marks, track.marks, at)
@@ -55,5 +55,44 @@ pub proof fn introductions_are_below_parents(lineage: Lineage, marks: [Mark], at
     if lineage.is_at_or_below(below, at) { lineage.is_at_or_below(below, parent) }
   } by {
     descent_passes_up(lineage, below, at, parent)
+  }
+}
+
+spec fn is_introduced_at_or_below(lineage: Lineage, marks: [Mark], at: Int) -> Bool {
+  any below, name in lineage.names {
+    lineage.is_at_or_below(below, at) and is_introduced_at(marks, name)
+  }
+}
+
+// Whether an edition has a child, at position `from` or later, that leads to an introduction.
+spec fn has_child_leading(lineage: Lineage, marks: [Mark], at: Int, from: Int) -> Bool {
+  any child, parents in lineage.parents {
+    child >= from and parents.has(at) and is_introduced_at_or_below(lineage, marks, child)
+  }
+}
+
+proof fn introductions_come_by_children(lineage: Lineage, marks: [Mark]) {
+  claim every at, name in lineage.names {
+    is_introduced_at_or_below(lineage, marks, at)
+      == (is_introduced_at(marks, name) or has_child_leading(lineage, marks, at, 0))
+  }
+
+  prove every at in 0..lineage.names.size { lineage.is_at_or_below(at, at) }
+  prove every at in 0..lineage.names.size, below in 0..lineage.names.size {
+    if below != at and lineage.is_at_or_below(below, at) {
+      any child, parents in lineage.parents {
+        parents.has(at) and lineage.is_at_or_below(below, child)
+      }
+    }
+  } by {
+    descent_starts_at_a_child(lineage, below, at)
+  }
+
+  prove every child, parents in lineage.parents {
+    every parent in parents, below in 0..lineage.names.size {
+      if lineage.is_at_or_below(below, child) { lineage.is_at_or_below(below, parent) }
+    }
+  } by {
+    descent_passes_up(lineage, below, child, parent)
   }
 }

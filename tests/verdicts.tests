@@ -85,16 +85,17 @@ test "marks that repeat what's already so are accepted" {
 }
 
 test "under fix_wins, a fix from before the problem began clears a merge, which is flagged" {
-  marks: List<Mark> = [:introduced("2.0")]
+  marks: List<Mark> = [:introduced("lite-1"), :carried_over("2.0", "lite-1")]
   expect with_leak(marks, :fix_wins).verdict("3.0", "leak").applies()
-  verdict = with_leak(marks + [Mark.fixed("1.0")], :fix_wins).verdict("3.0", "leak")
+  verdict = with_leak(marks + [Mark.fixed(each("1.1", "1.2"))], :fix_wins).verdict("3.0", "leak")
   expect verdict.status == :fixed and verdict.parents_disagree
 }
 
-test "a fix above the only introduction is accepted, and flags nothing between them" {
-  catalog = with_leak([:introduced("lite-2"), :fixed("1.0")])
-  expect affected(catalog) == ["lite-2"]
-  expect catalog.report("lite-1").flags.is_empty()
+test "a fix above the only introduction is refused" {
+  expect with_leak([:introduced("lite-2"), :fixed("1.0")]) fails :bad_notice(
+    "leak",
+    :fixed_before_introduced("1.0"),
+  )
 }
 
 test "marks that make no sense are refused" {
