@@ -57,3 +57,15 @@ test "a mark is above a fix even where the policy leaves the problem absent betw
   leak = Notice { id: "leak", marks: [:introduced("1.2"), :fixed("3.1"), :introduced("3.2")] }
   expect Catalog(editions, [leak], each(Policy.all)).verdict("3.1", "leak").status == :fixed
 }
+
+test "a copy from an edition to itself is refused" {
+  edition = each("1.2", "3.0", "1.1")
+  expect outcome([:introduced("1.1"), :carried_over(edition, edition)], each(Policy.all))
+    == "notice \"leak\" is carried to \"{edition}\", which is given as its own source"
+}
+
+test "a workaround's copy from an edition to itself is refused" {
+  clamp: List<Mark> = [:introduced("1.1"), :carried_over("1.2", "1.2")]
+  expect outcome([:introduced("1.0")], each(Policy.all), clamp)
+    == `workaround "clamp" of notice "leak" is carried to "1.2", which is given as its own source`
+}
