@@ -18,12 +18,13 @@ pub spec fn is_true_of(fault: Fault, lineage: Lineage, marks: [Mark]) -> Bool {
       and (begins_at(marks, name)
         or any mark in marks { mark is :carried_over(to, _) and to == name })
     :nothing_to_carry(to, from) =>
-      is_copied(marks, to, from) and not has_problem(lineage, marks, from)
+      to != from and is_copied(marks, to, from) and not has_problem(lineage, marks, from)
     :fixed_before_introduced(name) => is_fixed_at(marks, name) and any at, own in lineage.names {
       own == name
         and not is_marked_above(lineage, marks, at)
         and is_introduced_below(lineage, marks, at)
     }
+    :own_source(name) => is_copied(marks, name, name)
   }
 }
 

@@ -170,6 +170,7 @@ pub proof fn every_problem_has_an_origin(
 
   if track.marks.get(at) is some(mark) {
     if mark is :carried_over(to, from) {
+      prove not is_true_of(:own_source(to), lineage, marks)
       prove not is_true_of(:nothing_to_carry(to, from), lineage, marks)
       prove every source, name in lineage.names {
         if name == from and has_origin(lineage, marks, source) { has_origin(lineage, marks, at) }

@@ -20,12 +20,14 @@ pub type Fault =
   | never_introduced
   // The edition is marked both as having the problem and as fixing it.
   | contradiction(Text)
-  // The problem was carried over from an edition that doesn't have it under any policy, or
+  // The problem was carried over from another edition that doesn't have it under any policy, or
   // would only have it by copies that go round in a circle.
   | nothing_to_carry(to: Text, from: Text)
   // This edition's fix has no mark above it and an `introduced` mark below it, as when the two
   // were swapped.
   | fixed_before_introduced(Text)
+  // A carry-over names this edition twice.
+  | own_source(Text)
 
 pub Refusal is Shown {
   fn text(self) -> Text {
@@ -53,6 +55,7 @@ pub Fault is Shown {
       :nothing_to_carry(to, from) =>
         "is carried to \"{to}\" from \"{from}\", where it doesn't apply"
       :fixed_before_introduced(name) => "is fixed at \"{name}\" before it was introduced"
+      :own_source(name) => "is carried to \"{name}\", which is given as its own source"
     }
   }
 }

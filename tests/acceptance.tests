@@ -46,7 +46,11 @@ fn faults(editions: [Edition], marks: [Mark]) -> List<Fault> {
       :carried_over(to, from) => {
         named.extend([to, from])
         if marks.has(:fixed(to)) { found.push(:contradiction(to)) }
-        if not has_origin(editions, marks, from) { found.push(:nothing_to_carry(to, from)) }
+        if to == from {
+          found.push(:own_source(to))
+        } else if not has_origin(editions, marks, from) {
+          found.push(:nothing_to_carry(to, from))
+        }
       }
     }
   }
@@ -196,6 +200,20 @@ test "a sound list with two marks' editions swapped is judged rightly" (seed: u6
         marks[second] = :fixed(start)
         expect is_judged_rightly(world.editions(), [Notice { id: "leak", marks }])
       }
+    }
+  }
+}
+
+test "a copy that names one edition twice is refused as that, whatever else is marked" (
+  seed: u64,
+  policy: Policy,
+) {
+  world = random_world(seed)
+  for notice in world.notices {
+    for name in world.names {
+      marks = notice.marks + [Mark.carried_over(name, name)]
+      expect refusal_of(world.editions(), [Notice { id: "leak", marks }], policy)
+        == :bad_notice("leak", :own_source(name))
     }
   }
 }

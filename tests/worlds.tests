@@ -45,8 +45,8 @@ pub fn random_world(seed: u64, is_renamed: Bool = false) -> World {
   world
 }
 
-// An edition may get several marks that agree, and a copy may come from any edition that has the
-// problem, even one that only has it by another copy or under one policy.
+// An edition may get several marks that agree, and a copy may come from any other edition that has
+// the problem, even one that only has it by another copy or under one policy.
 fn World.random_marks(self, edit rng: random.Rng) -> List<Mark> {
   size = @names.size
   var marks: List<Mark> = [:introduced(@names[rng.below(min(size, 3))])]
@@ -61,8 +61,9 @@ fn World.random_marks(self, edit rng: random.Rng) -> List<Mark> {
 
   for _ in 0..rng.below(4) {
     to = rng.below(size)
-    sources = @order.filter(at => Policy.all.any(policy => @applies(marks, at, policy)))
-    if @mark(marks, to) is some(:fixed(_)) { continue }
+    sources =
+      @order.filter(at => at != to and Policy.all.any(policy => @applies(marks, at, policy)))
+    if sources.is_empty() or @mark(marks, to) is some(:fixed(_)) { continue }
     marks.push(:carried_over(@names[to], @names[sources[rng.below(sources.size)]]))
   }
 
