@@ -20,13 +20,6 @@
    disagree, so the policy decides, and the ages of their marks play no part. So under `fix_wins`,
    even a fix from before the problem first began clears the merge, with a flag. The alternative is
    to ignore a fix that the other side has already undone.
-7. **May a carry-over be its own source?** Only if the source has the problem in some other way too.
-   Otherwise a copy from the edition itself, from its descendant or round a circle of copies is
-   refused, as it's likely a slip that leaves the intended edition called clear. If the problem just
-   came back, the mark for that is `reintroduced`. The exception lets the likeliest slip through:
-   naming an affected source twice. That mark then overrules the policy at a merge, and its path
-   reads "carried over from 1.2 to 1.2". The alternative is to refuse every copy from an edition to
-   itself.
 
 ## Rules that must always hold
 1. A fix clears only the edition that it names and that edition's descendants.
@@ -41,6 +34,7 @@
    every policy, and the refusal is true of that input.
 9. No problem comes from nowhere: each copy can be traced back to where the problem began.
 10. A fix with no mark on any ancestor has no `introduced` mark on any descendant.
+11. No carry-over has the same edition as its target and its source.
 
 ## Other rules
 - Names and ids are compared byte for byte, and any text will do, even an empty one.
@@ -56,12 +50,13 @@
 - A mark that repeats what's already so is accepted, such as a reintroduction with no fix before it,
   or a fix where there was no problem, unless it breaks rule 10. Of several agreeing marks on one
   edition, the first is shown.
-- A carry-over is accepted if the problem can get to its source from an `introduced` or
-  `reintroduced` mark, by descent and other carry-overs, with no fix on the way. One such line is
-  enough, so every policy accepts the same input. The copy is affected, with no flag for its source,
-  even if the policy clears that source.
+- A carry-over from another edition, even a descendant, is accepted if the problem can get to that
+  source from an `introduced` or `reintroduced` mark, by descent and other carry-overs, with no fix
+  on the way. One such line is enough, so every policy accepts the same input. The copy is affected,
+  with no flag for its source, even if the policy clears that source.
 - Input with several faults is refused for one of them. If a chain of copies has nothing to carry,
-  that's the first of them that's listed, which needn't be the head of the chain.
+  that's the first of them that's listed, which needn't be the head of the chain. Within a list of
+  marks, a copy from an edition to itself is named ahead of any other fault.
 - If one parent has a notice fixed and the others never had it, the merge has it fixed.
 - A workaround is flagged in a report only if it has marks of its own and its notice applies.
 - With no notices chosen, every edition is free, so the nearest are the edition's children.

@@ -67,6 +67,7 @@ repeated name, a cycle, and these faults in a notice's or a workaround's marks, 
 | `:never_introduced` | No mark is `introduced`. |
 | `:contradiction(edition)` | The problem both begins and ends there. |
 | `:nothing_to_carry(to, from)` | The source doesn't have the problem under any policy, or would only have it because of that copy. |
+| `:own_source(edition)` | A carry-over names that edition twice, whether or not it has the problem. |
 | `:fixed_before_introduced(edition)` | Its fix has no mark of that list on any ancestor, and an `introduced` mark on a descendant, as when the two were swapped. `reintroduced` and `carried_over` don't count as `introduced`. |
 
 Any other fix that clears nothing is accepted, since it may be a precaution. So **not every swap is

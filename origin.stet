@@ -13,6 +13,10 @@ import ./rules { Mark }
 // The problem has to get to each source from an `introduced` or `reintroduced` mark, by descent and
 // by carry-overs, without meeting a fix. No policy plays a part.
 pub fn check_sources(lineage: Lineage, marks: [Mark]) fails Fault {
+  proved require every mark in marks {
+    if mark is :carried_over(to, from) { to != from }
+  }
+
   claim terminates
   claim if fails fault { is_true_of(fault, lineage, marks) }
   claim if succeeds {

@@ -16,6 +16,11 @@ pub fn Track.new(lineage: Lineage, marks: [Mark], policy: Policy) -> Track fails
   claim if succeeds { are_sound(lineage, marks) }
   claim if fails fault { is_true_of(fault, lineage, marks) }
 
+  // This comes first, since the slip can also look like a contradiction or nothing to carry.
+  for mark in marks {
+    if mark is :carried_over(to, from) and to == from { fail :own_source(to) }
+  }
+
   placed = place(lineage, marks)
   if not marks.any(mark => mark is :introduced(_)) { fail :never_introduced }
   if marks.any(mark => mark is :carried_over(_, _)) { origin.check_sources(lineage, marks) }

@@ -69,3 +69,8 @@ test "a workaround's copy from an edition to itself is refused" {
   expect outcome([:introduced("1.0")], each(Policy.all), clamp)
     == `workaround "clamp" of notice "leak" is carried to "1.2", which is given as its own source`
 }
+
+test "the copy that was meant is accepted" {
+  catalog = on_two_lines([:introduced("1.1"), :carried_over("2.0", "1.2")], each(Policy.all))
+  expect "{catalog.explain("2.1", "leak")}" == "carried over from 1.2 to 2.0 -> 2.1"
+}

@@ -26,8 +26,8 @@ test "every policy accepts a copy from an edition that only some call affected" 
   expect with_leak(marks, each(Policy.all)).verdict("lite-2", "leak").applies()
 }
 
-test "a copy settles a merge whatever the policy, even if the merge is its source" {
-  marks: List<Mark> = [:introduced("1.1"), :fixed("1.2"), :carried_over("3.0", "3.0")]
+test "a copy settles a merge whatever the policy, even if its source is below the merge" {
+  marks: List<Mark> = [:introduced("1.1"), :fixed("1.2"), :carried_over("3.0", "3.1")]
   verdict = with_leak(marks, each(Policy.all)).verdict("3.1", "leak")
   expect verdict.applies() and not verdict.is_flagged()
 }
@@ -37,7 +37,7 @@ test "a copy can't be its own source" {
   start = Mark.introduced("1.1")
   expect with_leak([start, :fixed("1.2"), :carried_over("1.3", "1.3")], policy) fails :bad_notice(
     _,
-    :nothing_to_carry("1.3", "1.3"),
+    :own_source("1.3"),
   )
   expect with_leak([start, :carried_over("lite-1", "lite-2")], policy) fails :bad_notice(
     _,
