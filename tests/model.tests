@@ -27,9 +27,25 @@ test "the deciding paths of notices and workarounds match the model" (seed: u64,
       expect explanation == world.explain(notice.marks, at, policy)
       expect (explanation.mark is none) == (explanation.verdict.status == :absent)
       for workaround in notice.workarounds {
-        marks = if workaround.marks.is_empty() { notice.marks } else { workaround.marks }
+        is_own = explanation.verdict.status == :applies and not workaround.marks.is_empty()
+        marks = if is_own { workaround.marks } else { notice.marks }
         expect catalog.explain_workaround(name, notice.id, workaround.id)
           == world.explain(marks, at, policy)
+      }
+    }
+  }
+}
+
+test "a workaround is said to apply exactly where it's offered" (seed: u64, policy: Policy) {
+  world = random_world(seed)
+  catalog = world.catalog(policy)
+  for name in world.names {
+    offered = catalog.report(name).affecting
+      .flat_map(finding => finding.workarounds.map(advice => (finding.notice, advice.workaround)))
+    for notice in world.notices {
+      for workaround in notice.workarounds {
+        expect catalog.explain_workaround(name, notice.id, workaround.id).verdict.applies()
+          == offered.has((notice.id, workaround.id))
       }
     }
   }
