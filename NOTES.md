@@ -13,9 +13,7 @@
    free edition on every line. An edition isn't its own descendant, so it's never in the answer.
 5. **Where does a workaround apply?** It belongs to a notice, and may have marks of its own, which
    follow the same rules and policy as a notice's. So under `any_parent`, a merge is offered a
-   workaround that works for only one of its parents, with a flag. `explain_workaround` goes by
-   those marks alone, so it can say `applies` where the notice is fixed and `report` offers nothing.
-   It could instead give the notice's path there, but then nothing would show where the marks reach.
+   workaround that works for only one of its parents, with a flag.
 6. **Does a reintroduction on one side of a merge beat an older fix on the other?** The parents
    disagree, so the policy decides, and the ages of their marks play no part. So under `fix_wins`,
    even a fix from before the problem first began clears the merge, with a flag. The alternative is
@@ -30,6 +28,7 @@
 5. The deciding path is a real line of descent, from the mark that decided to the edition.
 6. The nearest free descendants really are descendants and free, and none is nearer or left out.
 7. A workaround is offered only for an edition that its notice affects and that its own marks allow.
+   `explain_workaround` says that it applies exactly where the report offers it.
 8. A catalog is refused exactly when its input has one of the faults that README.md lists, under
    every policy, and the refusal is true of that input.
 9. No problem comes from nowhere: each copy can be traced back to where the problem began.

@@ -55,7 +55,7 @@ demo/main.stet is a longer example.
 | `report(edition)` | The notices that affect it, each with its workarounds, and its flags. |
 | `verdict(edition, notice)` | `:applies`, `:fixed` or `:absent`, and whether it's flagged. |
 | `explain(edition, notice)` | The verdict, the mark that decided it, and the path from that mark. |
-| `explain_workaround(edition, notice, workaround)` | The same for a workaround's own marks, or for its notice if it has none. |
+| `explain_workaround(edition, notice, workaround)` | The same for a workaround. It says `:applies` exactly where `report` offers it. |
 | `nearest_free(edition, notices)` | The descendants free of all those notices that are the fewest steps away, with all ties. |
 | `editions()` | The editions' names, parents first. |
 
@@ -86,9 +86,9 @@ An edition's own mark decides it. Without one, it inherits from its parents.
 | `:carried_over(to, from)` | It was copied into `to` from another edition. |
 
 A workaround with no marks applies wherever its notice does. To narrow that, mark it `introduced`
-where it starts to work, and `fixed` where it stops. Use `report` to learn where one is offered. The
-verdict and path of a workaround with marks go by those marks alone, so `explain_workaround` can say
-`:applies` at an edition that its notice doesn't affect.
+where it starts to work, and `fixed` where it stops. Where the notice applies, `explain_workaround`
+goes by those marks. Everywhere else, and for a workaround with no marks, it gives just what
+`explain` gives for the notice.
 
 | Policy | If a notice applies to some parents and not to others |
 |-|-|
@@ -151,6 +151,8 @@ building one covers the calls that don't panic. Checking and spreading a notice'
 - A deciding path, of a notice or a workaround, goes from parent to child, from the mark that it
   names (or from an edition with no parents) to the edition, with one status all the way and past no
   other mark. At a merge it comes through the first parent with that status.
+- `explain_workaround` says that a workaround applies exactly where the report offers it. Wherever
+  the notice doesn't apply, its whole answer is that of `explain`.
 - `nearest_free` returns only free descendants, at their true distance, and misses none that's as
   near or nearer. Each is there once, in the order of `editions()`.
 

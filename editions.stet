@@ -214,8 +214,8 @@ pub fn Catalog.explain(self, edition: Str, notice: Str) -> Explanation fails Ref
   @explanation(@entry(notice).track, at)
 }
 
-// Shows the path that decided whether a workaround works at an edition. If it has marks of its own,
-// this goes by those alone, even where its notice doesn't apply.
+// Shows the path that decided whether `report` offers a workaround at an edition. That's the path
+// of its own marks if it has any and its notice applies, and otherwise the notice's.
 pub fn Catalog.explain_workaround(self, edition: Str, notice: Str, workaround: Str) -> Explanation
     fails Refusal {
   spec is_known = @entries.get(notice) is some(entry)
@@ -233,7 +233,19 @@ pub fn Catalog.explain_workaround(self, edition: Str, notice: Str, workaround: S
         and not is_known)
   }
 
+  // Nobody is told that a workaround applies where the report doesn't offer it, or the reverse.
   claim if succeeds {
+    (result.verdict.status == :applies) == any finding in @report(edition).affecting {
+      finding.notice == notice
+        and any advice in finding.workarounds { advice.workaround == workaround }
+    }
+  }
+
+  claim if succeeds and not @verdict(edition, notice).applies() {
+    result == @explain(edition, notice)
+  }
+
+  claim if succeeds and @verdict(edition, notice).applies() {
     entry = @entries[notice]
     any index, other in entry.notice.workarounds {
       other.id == workaround
@@ -250,6 +262,8 @@ pub fn Catalog.explain_workaround(self, edition: Str, notice: Str, workaround: S
   entry = @entry(notice)
   index = entry.notice.workarounds.find_where(other => other.id == workaround)
     else fail :unknown_workaround(notice, workaround)
+  proof entry.advice_is_due_where_it_works(index, at)
+  if not entry.track.verdicts[at].applies() { return @explanation(entry.track, at) }
   @explanation(entry.workaround_track(index), at)
 }
 

@@ -30,6 +30,9 @@ pub type Entry {
   pub readonly own_tracks: List<Track?>,
 }
   claim @own_tracks.size == @notice.workarounds.size
+  claim every index, workaround in @notice.workarounds {
+    every earlier in 0..index { @notice.workarounds[earlier].id != workaround.id }
+  }
   claim every slot in @own_tracks {
     if slot is some(own) { own.verdicts.size == @track.verdicts.size }
   }
@@ -65,7 +68,7 @@ pub fn Entry.new(lineage: Lineage, notice: Notice, policy: Policy) -> Entry fail
   Entry { notice, track, own_tracks }
 }
 
-// Returns the track that decides the workaround at this index.
+// Returns the track that decides the workaround at this index, wherever the notice applies.
 pub fn Entry.workaround_track(self, index: Size) -> read Track {
   require index < @own_tracks.size
 
@@ -161,6 +164,13 @@ pub spec fn Entry.due_advice(self, at: Position) -> [Advice] {
       text: @notice.workarounds[index].text,
       verdict: (@own_tracks[index] else @track).verdicts[at],
     })
+}
+
+// No other workaround has the same id, so this one's own verdict says whether that id is advised.
+pub proof fn Entry.advice_is_due_where_it_works(self, index: Size, at: Position) {
+  require index < @own_tracks.size and at < @track.verdicts.size
+  claim ((@own_tracks[index] else @track).verdicts[at].status == :applies)
+    == any advice in @due_advice(at) { advice.workaround == @notice.workarounds[index].id }
 }
 
 // The notice's flag and then, if it applies, those of the workarounds that have marks.

@@ -1,7 +1,6 @@
 // Laws about whole lineages, worded as the harm that must never happen. They hold for any verdicts
 // that follow the rules, as those in a Catalog do. Nothing imports this file.
 import ./descent { are_fewest_steps }
-import ./editions { Catalog }
 import ./faults { are_sound, has_origin, is_introduced_below, is_true_of }
 import ./lineage { Lineage, Position }
 import ./origin { origin_passes_on }
@@ -259,21 +258,5 @@ pub proof fn steps_measure_a_shortest_line(
       }
   } by {
     steps_measure_a_shortest_line(lineage, start, steps, parent, length - 1)
-  }
-}
-
-// Nobody is told that a workaround applies where the report doesn't offer it, or the reverse.
-pub proof fn a_workaround_applies_exactly_where_it_is_offered(
-  catalog: Catalog,
-  edition: Str,
-  notice: Str,
-  workaround: Str,
-) {
-  claim if catalog.explain_workaround(edition, notice, workaround) returns explanation {
-    catalog.report(edition) returns report
-      and (explanation.verdict.status == :applies) == any finding in report.affecting {
-        finding.notice == notice
-          and any advice in finding.workarounds { advice.workaround == workaround }
-      }
   }
 }

@@ -48,12 +48,11 @@ test "a workaround has a deciding path of its own, or else its notice's" {
   expect catalog.explain_workaround("2.0", "leak", "glue") fails :unknown_workaround("leak", "glue")
 }
 
-test "a workaround's own marks explain it even where its notice doesn't apply" {
+test "a workaround's own marks don't explain it where its notice is fixed" {
   catalog = with_workarounds([tape(), clamp()])
   expect offered(catalog, "1.3").is_empty()
   expect "{catalog.explain_workaround("1.3", "leak", "tape")}" == "fixed at 1.3"
-  expect "{catalog.explain_workaround("1.3", "leak", "clamp")}"
-    == "introduced at 1.0 -> 1.1 -> 1.2 -> 1.3"
+  expect "{catalog.explain_workaround("1.3", "leak", "clamp")}" == "fixed at 1.3"
 }
 
 // Returns the clamp's verdict and its printed path.
@@ -86,6 +85,7 @@ test "a workaround is only explained for a known edition, and under its own noti
   catalog = Catalog(family(), [leak, Notice { id: "hum", marks: leak.marks }], :any_parent)
   expect catalog.explain_workaround("9", "leak", "tape") fails :unknown_edition("9")
   expect catalog.explain_workaround("2.0", "drip", "tape") fails :unknown_notice("drip")
+  expect catalog.explain_workaround("1.0", "leak", "glue") fails :unknown_workaround("leak", "glue")
   expect catalog.explain_workaround("2.0", "hum", "tape") fails :unknown_workaround("hum", "tape")
 }
 
