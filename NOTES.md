@@ -1,23 +1,7 @@
 # Notes
 
 ## Open questions about the spec
-1. **What is "carried over"?** Descendants inherit a problem with no mark at all, so it's taken to
-   mean that the problem was copied into an edition from another one, as by a cherry-pick. A fix
-   that's copied to another line is just one more `fixed` mark, since a fix clears only the edition
-   that it names and that edition's descendants.
-2. **Do parents disagree if one never had the problem and the other has it?** Taken as yes. One that
-   never had it and one where it's fixed agree.
-3. **Which wins when an edition has both a mark and disagreeing parents?** The mark, since "a fix
-   clears the edition it names". The edition is still flagged.
-4. **What does "nearest" mean?** The fewest parent-to-child steps, with all ties. It isn't the first
-   free edition on every line. An edition isn't its own descendant, so it's never in the answer.
-5. **Where does a workaround apply?** It belongs to a notice, and may have marks of its own, which
-   follow the same rules and policy as a notice's. So under `any_parent`, a merge is offered a
-   workaround that works for only one of its parents, with a flag.
-6. **Does a reintroduction on one side of a merge beat an older fix on the other?** The parents
-   disagree, so the policy decides, and the ages of their marks play no part. So under `fix_wins`,
-   even a fix from before the problem first began clears the merge, with a flag. The alternative is
-   to ignore a fix that the other side has already undone.
+None.
 
 ## Rules that must always hold
 1. A fix clears only the edition that it names and that edition's descendants.
@@ -36,6 +20,18 @@
 11. No carry-over has the same edition as its target and its source.
 
 ## Other rules
+- "Carried over" means that the problem was copied into an edition from another one, as by a
+  cherry-pick. A fix that's copied to another line is just one more `fixed` mark.
+- Parents disagree if one has the problem and another doesn't, even one that never had it. One that
+  never had it and one where it's fixed agree.
+- An edition's own mark wins over disagreeing parents, and the edition is still flagged.
+- "Nearest" means the fewest parent-to-child steps, with all ties, and not the first free edition on
+  every line. An edition isn't its own descendant, so it's never in the answer.
+- A workaround belongs to a notice, and its own marks follow the same rules and policy as a
+  notice's. So under `any_parent`, a merge is offered a workaround that works for only one of its
+  parents, with a flag.
+- The ages of marks play no part at a merge. So under `fix_wins`, a fix on one side clears it, with
+  a flag, even if the other side has undone that fix or the problem first began after it.
 - Names and ids are compared byte for byte, and any text will do, even an empty one.
 - Printed paths and refusals are for people. They don't escape names, and paths and cycles don't
   quote them, so a program should read the fields.

@@ -158,7 +158,8 @@ building one covers the calls that don't panic. Checking and spreading a notice'
 
 **Only tested,** by examples and against a plain model: the rest of the order of `editions()`,
 that renaming editions changes no path and no order of `nearest_free`'s ties, that every policy
-gives the same refusal when several are true, and the printed text.
+gives the same refusal when several are true, that `:own_source` then comes ahead of a list's other
+faults, and the printed text. test/million.stet times a chain of a million editions.
 
 **Checked at run time,** with a panic if one broke: that a cycle which `graph` reports is real, and
 that a lineage has at most 2^30 editions and 2^30 links to parents.
