@@ -92,7 +92,6 @@ fn leads_to_introduction(lineage: Lineage, marks: [Mark]) -> List<Bool> fails Fa
 
   var leads = List.filled(lineage.names.size, false)
   for done, mark in marks {
-    invariant leads.size == lineage.names.size
     invariant every at, name in lineage.names { leads[at] == is_introduced_at(marks[..done], name) }
 
     if mark is :introduced(name) { leads[lineage.locate(name)] = true }
@@ -101,7 +100,6 @@ fn leads_to_introduction(lineage: Lineage, marks: [Mark]) -> List<Bool> fails Fa
   // Children come last, so one pass backward is enough.
   proof introductions_come_by_children(lineage, marks)
   for at in reverse 0..lineage.names.size {
-    invariant leads.size == lineage.names.size
     invariant every other, name in lineage.names {
       leads[other]
         == (is_introduced_at(marks, name) or has_child_leading(lineage, marks, other, at))
@@ -111,7 +109,6 @@ fn leads_to_introduction(lineage: Lineage, marks: [Mark]) -> List<Bool> fails Fa
     if not leads[at] { continue }
     spec before = leads
     for done, parent in lineage.parents[at] {
-      invariant leads.size == before.size
       invariant every other, was in before {
         leads[other] == (was or lineage.parents[at][..done].has(other))
       }

@@ -68,7 +68,6 @@ pub proof fn descent_passes_up(lineage: Lineage, below: Int, at: Position, paren
   decreases below
 
   if not lineage.is_at_or_below(below, at) { return }
-  prove lineage.is_at_or_below(parent, parent)
   prove every next in lineage.parents[below] {
     if lineage.is_at_or_below(next, at) { lineage.is_at_or_below(next, parent) }
   } by {
@@ -86,7 +85,6 @@ pub proof fn descent_starts_at_a_child(lineage: Lineage, below: Int, at: Positio
   decreases below
 
   if below == at or not lineage.is_at_or_below(below, at) { return }
-  prove lineage.is_at_or_below(below, below)
   prove every next in lineage.parents[below] {
     if next != at and lineage.is_at_or_below(next, at) {
       any child, parents in lineage.parents {

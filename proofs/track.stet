@@ -40,10 +40,6 @@ proof fn marks_above_come_by_parents(
     placed.has(parent) or is_marked_above(lineage, marks, parent)
   }
 
-  prove every other, name in lineage.names {
-    placed.has(other) == any mark in marks { is_on(mark, name) }
-  }
-
   prove every parent in lineage.parents[at] { lineage.is_at_or_below(parent, parent) }
 }
 
@@ -53,8 +49,6 @@ pub proof fn introductions_are_below_parents(lineage: Lineage, marks: [Mark], at
 
   prove every parent in lineage.parents[at], below in 0..lineage.names.size {
     if lineage.is_at_or_below(below, at) { lineage.is_at_or_below(below, parent) }
-  } by {
-    descent_passes_up(lineage, below, at, parent)
   }
 }
 
@@ -77,7 +71,6 @@ proof fn introductions_come_by_children(lineage: Lineage, marks: [Mark]) {
       == (is_introduced_at(marks, name) or has_child_leading(lineage, marks, at, 0))
   }
 
-  prove every at in 0..lineage.names.size { lineage.is_at_or_below(at, at) }
   prove every at in 0..lineage.names.size, below in 0..lineage.names.size {
     if below != at and lineage.is_at_or_below(below, at) {
       any child, parents in lineage.parents {
