@@ -18,6 +18,12 @@ None.
 9. No problem comes from nowhere: each copy can be traced back to where the problem began.
 10. A fix with no mark on any ancestor has no `introduced` mark on any descendant.
 11. No carry-over has the same edition as its target and its source.
+12. Under `latest_marks`, a notice applies exactly where a problem mark stands, and is contested
+    exactly where a fix stands too. Of the marks on an edition and its ancestors, one stands unless
+    another of them is on a descendant of its edition. No other policy calls a verdict contested.
+13. Under `latest_marks`, wherever any mark stands, the deciding path is a real line of descent from
+    a standing mark that has the edition's status.
+14. A verdict that doesn't depend on the policy has the same status under all five.
 
 ## Other rules
 - "Carried over" means that the problem was copied into an edition from another one, as by a
@@ -30,8 +36,16 @@ None.
 - A workaround belongs to a notice, and its own marks follow the same rules and policy as a
   notice's. So under `any_parent`, a merge is offered a workaround that works for only one of its
   parents, with a flag.
-- The ages of marks play no part at a merge. So under `fix_wins`, a fix on one side clears it, with
-  a flag, even if the other side has undone that fix or the problem first began after it.
+- Except under `latest_marks`, the ages of marks play no part at a merge. So under `fix_wins`, a fix
+  on one side clears it, with a flag, even if the other side has undone that fix or the problem
+  first began after it.
+- Under `latest_marks`, a carry-over is a mark on its target, and its source plays no part. The
+  standing marks decide even where the parents agree, so a merge of two affected parents is fixed,
+  with no flag, if each brings the fix that the other lacks.
+- Under `latest_marks`, a verdict is flagged exactly when its parents disagree or it's contested.
+  `is_flagged()` and a report's flags agree on that.
+- A contested explanation gives the editions of all the standing fixes, in the order of
+  `editions()`. No other explanation gives any.
 - Names and ids are compared byte for byte, and any text will do, even an empty one.
 - Printed paths and refusals are for people. They don't escape names, and paths and cycles don't
   quote them, so a program should read the fields.
@@ -40,6 +54,9 @@ None.
   ancestry allows. Notices and workarounds keep the order that they were given in.
 - Where several parents have an edition's status, its deciding path takes the first one listed. So a
   verdict can depend on the policy through a merge that isn't on its path.
+- Under `latest_marks`, a path considers only the parents at or below a mark that it may start from,
+  and takes the first of those if none has the status. At every merge on the way, the status and the
+  standing marks are those of the edition that was asked about.
 - A path starts at a `carried_over` mark and names its source, but doesn't go on through the source.
   A caller that goes on by explaining each source may come back to the same mark.
 - A mark that repeats what's already so is accepted, such as a reintroduction with no fix before it,
