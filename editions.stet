@@ -143,7 +143,7 @@ pub fn Catalog.verdict(self, edition: Str, notice: Str) -> Verdict fails Refusal
   }
 
   at = @lineage.position(edition)
-  @entry(notice).track.verdicts[at]
+  @entry(notice).track.verdict(at)
 }
 
 // Says which notices affect an edition, how to work around them, and where its ancestry disagrees.
@@ -185,7 +185,7 @@ pub fn Catalog.report(self, edition: Str) -> Report fails Refusal {
   at = @lineage.position(edition)
   var report = Report { affecting: [], flags: [] }
   for id, entry in @entries {
-    verdict = entry.track.verdicts[at]
+    verdict = entry.track.verdict(at)
     report.flags.append(entry.flags(at))
     if verdict.applies() {
       report.affecting.push(Finding {
@@ -263,7 +263,7 @@ pub fn Catalog.explain_workaround(self, edition: Str, notice: Str, workaround: S
   index = entry.notice.workarounds.find_where(other => other.id == workaround)
     else fail :unknown_workaround(notice, workaround)
   proof entry.advice_is_due_where_it_works(index, at)
-  if not entry.track.verdicts[at].applies() { return @explanation(entry.track, at) }
+  if not entry.track.verdict(at).applies() { return @explanation(entry.track, at) }
   @explanation(entry.workaround_track(index), at)
 }
 
@@ -319,7 +319,8 @@ pub fn Catalog.nearest_free(self, edition: Str, notices: [Text]) -> List<FreeEdi
         and is_doubtful[at] == @rests_on_policy(at, notices[..done])
     }
 
-    for at, verdict in @entry(id).track.verdicts {
+    for at, packed in @entry(id).track.packed {
+      verdict = packed.unpack()
       if verdict.applies() { is_free[at] = false }
       if verdict.depends_on_policy { is_doubtful[at] = true }
     }
@@ -339,10 +340,10 @@ fn Catalog.explanation(self, marked: Track, end: Position) -> Explanation {
 
   path = marked.deciding_path(@lineage, end)
   Explanation {
-    verdict: marked.verdicts[end],
+    verdict: marked.verdict(end),
     mark: marked.marks.get(path[0]),
     path: path.map(at => {
-      Step { edition: @lineage.names[at], parents_disagree: marked.verdicts[at].parents_disagree }
+      Step { edition: @lineage.names[at], parents_disagree: marked.verdict(at).parents_disagree }
     }),
   }
 }

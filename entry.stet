@@ -77,7 +77,7 @@ pub fn Entry.workaround_track(self, index: Size) -> read Track {
 
 // Returns the workarounds that work at an edition, which only matter if the notice applies there.
 pub fn Entry.advice(self, at: Position) -> List<Advice> {
-  require at < @track.verdicts.size
+  proved require at < @track.verdicts.size
   claim result == @due_advice(at)
   claim every advice in result { @is_sound(advice, at) }
   claim every index, workaround in @notice.workarounds {
@@ -87,7 +87,7 @@ pub fn Entry.advice(self, at: Position) -> List<Advice> {
 
   var found = List<Advice>()
   for index, workaround in @notice.workarounds {
-    verdict = @workaround_track(index).verdicts[at]
+    verdict = @workaround_track(index).verdict(at)
     if verdict.applies() {
       found.push(Advice { workaround: workaround.id, text: workaround.text, verdict })
     }
@@ -99,19 +99,19 @@ pub fn Entry.advice(self, at: Position) -> List<Advice> {
 // Returns the notice's flag at an edition, if it has one, and if it applies, its workarounds'
 // flags.
 pub fn Entry.flags(self, at: Position) -> List<Flag> {
-  require at < @track.verdicts.size
+  proved require at < @track.verdicts.size
   claim result == @due_flags(at)
   claim if @track.verdicts[at].parents_disagree or @track.verdicts[at].depends_on_policy {
     result.has(Flag { notice: @notice.id, verdict: @track.verdicts[at] })
   }
 
   var found = List<Flag>()
-  verdict = @track.verdicts[at]
+  verdict = @track.verdict(at)
   if verdict.is_flagged() { found.push(Flag { notice: @notice.id, verdict }) }
   if not verdict.applies() { return found }
   for index, workaround in @notice.workarounds {
-    if @own_tracks[index] is some(own) and own.verdicts[at].is_flagged() {
-      found.push(Flag { notice: @notice.id, workaround: workaround.id, verdict: own.verdicts[at] })
+    if @own_tracks[index] is some(own) and own.verdict(at).is_flagged() {
+      found.push(Flag { notice: @notice.id, workaround: workaround.id, verdict: own.verdict(at) })
     }
   }
 

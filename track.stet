@@ -6,10 +6,18 @@ import ./faults {
 }
 import ./lineage { Lineage, Position, descent_passes_up, descent_starts_at_a_child }
 import ./origin
+import ./packed { Packed }
 import ./refusal { Fault }
 import ./rules { Mark, Policy, Verdict, follows_rules, spread }
 
-pub type Track { pub readonly marks: Map<Position, Mark>, pub readonly verdicts: List<Verdict> }
+pub type Track {
+  pub readonly marks: Map<Position, Mark>,
+  // Claims speak of the verdicts, but only their packed forms are kept.
+  pub readonly verdicts: ProofOnly<List<Verdict>>,
+  pub readonly packed: List<Packed>,
+}
+  claim @packed.size == @verdicts.size
+  claim every at, verdict in @verdicts { @packed[at].unpack() == verdict }
 
 pub fn Track.new(lineage: Lineage, marks: [Mark], policy: Policy) -> Track fails Fault {
   claim if succeeds { result.is_for(lineage, marks, policy) }
@@ -24,9 +32,18 @@ pub fn Track.new(lineage: Lineage, marks: [Mark], policy: Policy) -> Track fails
   placed = place(lineage, marks)
   if not marks.any(mark => mark is :introduced(_)) { fail :never_introduced }
   if marks.any(mark => mark is :carried_over(_, _)) { origin.check_sources(lineage, marks) }
-  track = Track { marks: placed, verdicts: spread(lineage, placed, policy) }
+  verdicts = spread(lineage, placed, policy)
+  packed = verdicts.map(verdict => Packed(verdict))
+  track = Track { marks: placed, verdicts: proof_only(verdicts), packed }
   track.check_fixes(lineage, marks)
   track
+}
+
+pub fn Track.verdict(self, at: Position) -> Verdict {
+  require at < @packed.size
+  claim result == @verdicts[at]
+
+  @packed[at].unpack()
 }
 
 // Refuses a fix that has no mark above it and an `introduced` mark below it. Most lists have no fix
@@ -67,7 +84,7 @@ fn Track.first_fixes(self, lineage: Lineage, marks: [Mark]) -> List<Position> {
     }
 
     proof every_mark_leaves_a_trace(lineage, marks, self, at)
-    if mark is :fixed(_) and lineage.parents[at].all(parent => is_untouched(@verdicts[parent])) {
+    if mark is :fixed(_) and lineage.parents[at].all(parent => is_untouched(@verdict(parent))) {
       found.push(at)
     }
   }
@@ -143,8 +160,8 @@ pub fn Track.deciding_path(self, lineage: Lineage, end: Position) -> List<Positi
 
     decreases at
 
-    status = @verdicts[at].status
-    at = lineage.parents[at].first_where(parent => @verdicts[parent].status == status)
+    status = @verdict(at).status
+    at = lineage.parents[at].first_where(parent => @verdict(parent).status == status)
       else panic("an edition with no mark has the status of one of its parents")
     path.push(at)
   }
