@@ -84,6 +84,33 @@ fn inherit(parents: [Position], passed: [Fates], start: Position) -> Fates {
   Fates { standing: standing & ~superseded, superseded }
 }
 
+// Returns the editions whose marks stand at one edition, in the lineage's order.
+pub fn standing_marks(
+  lineage: Lineage,
+  marks: Map<Position, Mark>,
+  end: Position,
+) -> List<Position> {
+  proved require end < lineage.parents.size
+  claim every at: Position { result.has(at) == stands(lineage, marks, at, end) }
+  claim every index in 1..result.size { result[index - 1] < result[index] }
+
+  // Children come last, so one pass backward is enough.
+  var is_above = List.filled(lineage.parents.size, false)
+  var is_behind_a_mark = List.filled(lineage.parents.size, false)
+  var found = List<Position>()
+  for at in reverse 0..end + 1 {
+    children = lineage.children[at]
+    is_above[at] = at == end or children.any(child => is_above[child])
+    is_behind_a_mark[at] = children.any(child => {
+      is_behind_a_mark[child] or (is_above[child] and marks.has(child))
+    })
+
+    if is_above[at] and not is_behind_a_mark[at] and marks.has(at) { found.push(at) }
+  }
+
+  found.reversed()
+}
+
 // The rules as claims state them. They share no helper with the code above.
 
 pub spec fn standing_at(lineage: Lineage, marks: Map<Position, Mark>, at: Int) -> Standing {

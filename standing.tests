@@ -45,3 +45,10 @@ test "a survey finds the kinds of mark that stand, across batches" (seed: u64) {
     has_fix: marked.any(at => history.marks[at] is :fixed(_)),
   })
 }
+
+test "the marks that stand at one edition are listed in order" (seed: u64) {
+  history = random_history(seed)
+  for at, marked in history.slow_standing() {
+    expect standing_marks(history.lineage, history.marks, at) == marked
+  }
+}
