@@ -1,6 +1,23 @@
 // How far below an edition its descendants are.
 import ./lineage { Lineage, Position }
 
+// Says for each edition whether it's one of these, or descends from one.
+pub fn at_or_below(lineage: Lineage, starts: [Position]) -> List<Bool> {
+  proved require every start in starts { start < lineage.parents.size }
+  claim result.size == lineage.parents.size
+  claim every at, is_below in result {
+    is_below == any start in starts { lineage.is_at_or_below(at, start) }
+  }
+
+  var is_below = List.filled(lineage.parents.size, false)
+  for start in starts { is_below[start] = true }
+  for at, parents in lineage.parents {
+    if parents.any(parent => is_below[parent]) { is_below[at] = true }
+  }
+
+  is_below
+}
+
 // Returns the fewest steps from start down to each edition, or none where there's no way.
 pub fn steps_from(lineage: Lineage, start: Position) -> List<Size?> {
   claim are_fewest_steps(lineage, start, result)

@@ -7,7 +7,7 @@ pub module
 must only panic explicitly
 
 import ./descent
-import ./entry { Entry, is_true_of_notice }
+import ./entry { Entry, is_in_doubt, is_true_of_notice }
 import ./lineage { Lineage, Position, is_true_of_editions }
 import ./refusal
 import ./rules
@@ -28,7 +28,7 @@ pub type Fault = refusal.Fault
 // All that concerns one edition. Both lists are in the order that the notices were given.
 pub data Report {
   affecting: List<Finding>,
-  // These include the notices that don't apply, so that a policy never clears one silently.
+  // Every flagged verdict, even on a notice that doesn't apply.
   flags: List<Flag>,
 }
 
@@ -177,8 +177,7 @@ pub fn Catalog.report(self, edition: Str) -> Report fails Refusal {
     every id, entry in @entries {
       verdict = entry.track.verdicts[@lineage.position(edition)]
       (verdict.status != :applies or result.affecting.any(finding => finding.notice == id))
-        and (not (verdict.parents_disagree or verdict.depends_on_policy)
-          or result.flags.has(Flag { notice: id, verdict }))
+        and (not is_in_doubt(verdict) or result.flags.has(Flag { notice: id, verdict }))
     }
   }
 

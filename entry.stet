@@ -101,7 +101,7 @@ pub fn Entry.advice(self, at: Position) -> List<Advice> {
 pub fn Entry.flags(self, at: Position) -> List<Flag> {
   proved require at < @track.verdicts.size
   claim result == @due_flags(at)
-  claim if @track.verdicts[at].parents_disagree or @track.verdicts[at].depends_on_policy {
+  claim if is_in_doubt(@track.verdicts[at]) {
     result.has(Flag { notice: @notice.id, verdict: @track.verdicts[at] })
   }
 
@@ -188,6 +188,7 @@ pub spec fn Entry.due_flags(self, at: Position) -> [Flag] {
       })
 }
 
-spec fn is_in_doubt(verdict: Verdict) -> Bool {
+pub spec fn is_in_doubt(verdict: Verdict) -> Bool {
+  if verdict.by_latest_marks { return verdict.parents_disagree or verdict.contested }
   verdict.parents_disagree or verdict.depends_on_policy
 }

@@ -5,6 +5,8 @@ const applies: u8 = 1
 const fixed: u8 = 2
 const parents_disagree: u8 = 4
 const depends_on_policy: u8 = 8
+const contested: u8 = 16
+const by_latest_marks: u8 = 32
 
 pub type Packed { bits: u8 }
 
@@ -15,6 +17,8 @@ pub fn Packed.new(verdict: Verdict) -> Packed {
     | bit_if(verdict.status == :fixed, fixed)
     | bit_if(verdict.parents_disagree, parents_disagree)
     | bit_if(verdict.depends_on_policy, depends_on_policy)
+    | bit_if(verdict.contested, contested)
+    | bit_if(verdict.by_latest_marks, by_latest_marks)
   Packed { bits }
 }
 
@@ -23,6 +27,8 @@ pub fn Packed.unpack(self) -> Verdict {
     status: if @has(applies) { :applies } else if @has(fixed) { :fixed } else { :absent },
     parents_disagree: @has(parents_disagree),
     depends_on_policy: @has(depends_on_policy),
+    contested: @has(contested),
+    by_latest_marks: @has(by_latest_marks),
   }
 }
 

@@ -1,5 +1,6 @@
 // How a notice's marks spread down a lineage. A workaround's marks spread in the same way.
 import ./lineage { Lineage, Position }
+import ./standing { Standing, standing_at, survey }
 
 // What happened to a problem at the edition that's named.
 pub type Mark =
@@ -22,6 +23,9 @@ pub type Policy =
   | first_parent
   // It applies, unless one of the parents has it fixed.
   | fix_wins
+  // It applies if a mark of the problem stands, which means that no later mark in the edition's
+  // ancestry has superseded it. This decides even where the parents agree.
+  | latest_marks
 
 pub data Verdict {
   status: Status,
@@ -30,12 +34,18 @@ pub data Verdict {
   // Whether it applies would change under some other policy, because of a disagreement here or
   // further up that no mark has settled.
   depends_on_policy: Bool,
+  // A mark of the problem and a fix both stand, so it applies. Only `latest_marks` sets this.
+  contested: Bool = false,
+  // The policy was `latest_marks`, which `is_flagged` has to know.
+  by_latest_marks: Bool = false,
 }
 
 pub fn Verdict.applies(self) -> Bool { @status == :applies }
 
 // Whether a person should take a look, whichever way it came out.
-pub fn Verdict.is_flagged(self) -> Bool { @parents_disagree or @depends_on_policy }
+pub fn Verdict.is_flagged(self) -> Bool {
+  @parents_disagree or if @by_latest_marks { @contested } else { @depends_on_policy }
+}
 
 pub fn Mark.edition(self) -> Str {
   match self {
@@ -54,33 +64,55 @@ pub fn Mark.status(self) -> Status {
 pub fn spread(lineage: Lineage, marks: Map<Position, Mark>, policy: Policy) -> List<Verdict> {
   claim follows_rules(lineage, marks, policy, result)
 
+  standings = if policy == :latest_marks { survey(lineage, marks) } else { List<Standing>() }
   var verdicts = List<Verdict>()
   verdicts.reserve(lineage.parents.size)
   for at, parents in lineage.parents {
-    verdicts.push(judge(marks.get(at), parents, verdicts, policy))
+    standing = if policy == :latest_marks { standings[at] } else { Standing {} }
+    verdicts.push(judge(marks.get(at), parents, verdicts, policy, standing))
   }
 
   verdicts
 }
 
-fn judge(mark: read Mark?, parents: [Position], verdicts: [Verdict], policy: Policy) -> Verdict {
+// Only `latest_marks` looks at what's standing.
+fn judge(
+  mark: read Mark?,
+  parents: [Position],
+  verdicts: [Verdict],
+  policy: Policy,
+  standing: Standing,
+) -> Verdict {
   proved require every parent in parents { parent < verdicts.size }
-  claim is_right(result, mark, parents, verdicts, policy)
+  claim is_right(result, mark, parents, verdicts, policy, standing)
 
   applies_to_some = parents.any(parent => verdicts[parent].applies())
   parents_disagree = applies_to_some and not parents.all(parent => verdicts[parent].applies())
+  by_latest_marks = policy == :latest_marks
   if mark is some(own) {
-    return Verdict { status: own.status(), parents_disagree, depends_on_policy: false }
+    return Verdict {
+      status: own.status(),
+      parents_disagree,
+      depends_on_policy: false,
+      by_latest_marks,
+    }
   }
 
   has_fix = parents.any(parent => verdicts[parent].status == :fixed)
   clear: Status = if has_fix { :fixed } else { :absent }
-  status: Status = if parents_disagree {
+  status: Status = if parents_disagree or by_latest_marks {
     match policy {
       :any_parent => :applies
       :all_parents => clear
       :first_parent => verdicts[parents[0]].status
       :fix_wins => if has_fix { :fixed } else { :applies }
+      :latest_marks => if standing.has_problem {
+        :applies
+      } else if standing.has_fix {
+        :fixed
+      } else {
+        :absent
+      }
     }
   } else if applies_to_some {
     :applies
@@ -89,7 +121,8 @@ fn judge(mark: read Mark?, parents: [Position], verdicts: [Verdict], policy: Pol
   }
 
   depends_on_policy = parents_disagree or parents.any(parent => verdicts[parent].depends_on_policy)
-  Verdict { status, parents_disagree, depends_on_policy }
+  contested = by_latest_marks and standing.has_problem and standing.has_fix
+  Verdict { status, parents_disagree, depends_on_policy, contested, by_latest_marks }
 }
 
 // The rules as claims state them. They share no helper with the code above.
@@ -101,17 +134,26 @@ pub spec fn follows_rules(
   verdicts: [Verdict],
 ) -> Bool {
   verdicts.size == lineage.parents.size and every at, parents in lineage.parents {
-    is_right(verdicts[at], marks.get(at), parents, verdicts, policy)
+    is_right(
+      verdicts[at],
+      marks.get(at),
+      parents,
+      verdicts,
+      policy,
+      standing_at(lineage, marks, at),
+    )
   }
 }
 
-// Whether a verdict is the one for an edition with this mark and these parents.
+// Whether a verdict is the one for an edition with this mark, these parents and these marks
+// standing.
 pub spec fn is_right(
   verdict: Verdict,
   mark: read Mark?,
   parents: [Position],
   verdicts: [Verdict],
   policy: Policy,
+  standing: Standing,
 ) -> Bool {
   if any parent in parents { parent >= verdicts.size } { return false }
   some_apply = any parent in parents { verdicts[parent].status == :applies }
@@ -122,8 +164,19 @@ pub spec fn is_right(
 
   if verdict.parents_disagree != disagree { return false }
   if verdict.depends_on_policy != (mark is none and (disagree or some_depend)) { return false }
+  if verdict.by_latest_marks != (policy == :latest_marks) { return false }
+  if verdict.contested
+      != (policy == :latest_marks and mark is none and standing.has_problem and standing.has_fix) {
+    return false
+  }
+
   if mark is some(own) {
     return verdict.status == if own is :fixed(_) { :fixed } else { :applies }
+  }
+
+  if policy == :latest_marks {
+    if standing.has_problem { return verdict.status == :applies }
+    return verdict.status == if standing.has_fix { :fixed } else { :absent }
   }
 
   if disagree and policy == :first_parent { return verdict.status == verdicts[parents[0]].status }

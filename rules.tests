@@ -19,6 +19,12 @@ test "a fix clears its own line until a reintroduction, and no other" {
   expect not verdicts.any(verdict => verdict.parents_disagree or verdict.depends_on_policy)
 }
 
+// A verdict with none of its flags set.
+fn plain(status: Status, policy: Policy) -> Verdict {
+  by_latest_marks = policy == :latest_marks
+  Verdict { status, parents_disagree: false, depends_on_policy: false, by_latest_marks }
+}
+
 // Returns the verdicts on a merge of editions with these statuses, and on the merge's child.
 fn merge(parents: List<Status>, policy: Policy, own: Mark? = none) -> (Verdict, Verdict) {
   var marks = Map<Position, Mark>.of_pairs([(0, :introduced("0")), (1, :fixed("1"))])
@@ -29,32 +35,34 @@ fn merge(parents: List<Status>, policy: Policy, own: Mark? = none) -> (Verdict, 
 }
 
 test "disagreeing parents follow the policy, and only the merge is flagged" {
-  // The outcomes are under any_parent, all_parents, first_parent and fix_wins.
+  // The outcomes are under any_parent, all_parents, first_parent, fix_wins and latest_marks.
   cases: List<(List<Status>, List<Status>)> = [
-    ([:applies, :fixed], [:applies, :fixed, :applies, :fixed]),
-    ([:fixed, :applies], [:applies, :fixed, :fixed, :fixed]),
-    ([:applies, :absent], [:applies, :absent, :applies, :applies]),
-    ([:absent, :applies], [:applies, :absent, :absent, :applies]),
-    ([:absent, :applies, :fixed], [:applies, :fixed, :absent, :fixed]),
+    ([:applies, :fixed], [:applies, :fixed, :applies, :fixed, :applies]),
+    ([:fixed, :applies], [:applies, :fixed, :fixed, :fixed, :applies]),
+    ([:applies, :absent], [:applies, :absent, :applies, :applies, :applies]),
+    ([:absent, :applies], [:applies, :absent, :absent, :applies, :applies]),
+    ([:absent, :applies, :fixed], [:applies, :fixed, :absent, :fixed, :applies]),
   ]
 
   (parents, outcomes) = cases[each(0..cases.size)]
   policy = each(Policy.all)
   status = outcomes[Int(policy)]
   (merged, child) = merge(parents, policy)
-  expect merged == Verdict { status, parents_disagree: true, depends_on_policy: true }
-  expect child == Verdict { status, parents_disagree: false, depends_on_policy: true }
+  contested = policy == :latest_marks and parents.has(:fixed)
+  expect child == Verdict { ..plain(status, policy), depends_on_policy: true, contested }
+  expect merged == Verdict { ..child, parents_disagree: true }
 }
 
 test "a parent that never had the problem agrees with one where it's fixed" {
-  (merged, _) = merge([:absent, :fixed], each(Policy.all))
-  expect merged == Verdict { status: :fixed, parents_disagree: false, depends_on_policy: false }
+  policy = each(Policy.all)
+  (merged, _) = merge([:absent, :fixed], policy)
+  expect merged == plain(:fixed, policy)
 }
 
 test "a merge's own mark settles it, and it's still flagged" {
   policy = each(Policy.all)
   (fixed, _) = merge([:applies, :fixed], policy, Mark.fixed("3"))
-  expect fixed == Verdict { status: :fixed, parents_disagree: true, depends_on_policy: false }
+  expect fixed == Verdict { ..plain(:fixed, policy), parents_disagree: true }
   (broken, _) = merge([:fixed, :applies], policy, Mark.reintroduced("3"))
-  expect broken == Verdict { status: :applies, parents_disagree: true, depends_on_policy: false }
+  expect broken == Verdict { ..plain(:applies, policy), parents_disagree: true }
 }

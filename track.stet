@@ -1,6 +1,7 @@
 // One list of marks, checked against a lineage and spread down it.
 part proofs/track
 
+import ./descent
 import ./faults {
   are_sound, is_fixed_at, is_introduced_at, is_introduced_below, is_marked_above, is_on, is_true_of,
 }
@@ -9,6 +10,7 @@ import ./origin
 import ./packed { Packed }
 import ./refusal { Fault }
 import ./rules { Mark, Policy, Verdict, follows_rules, spread }
+import ./standing { standing_marks, stands }
 
 pub type Track {
   pub readonly marks: Map<Position, Mark>,
@@ -137,13 +139,48 @@ fn leads_to_introduction(lineage: Lineage, marks: [Mark]) -> List<Bool> fails Fa
   leads
 }
 
-// Returns the editions that handed a status down to this one, oldest first. Where several parents
-// have that status, it takes the one that's listed first.
+// Returns the editions that lead to this one from whatever decided it, oldest first.
 pub fn Track.deciding_path(self, lineage: Lineage, end: Position) -> List<Position> {
   proved require end < @verdicts.size
   proved require any policy: Policy { follows_rules(lineage, @marks, policy, @verdicts) }
   claim @is_deciding_path(lineage, result, end)
   claim terminates
+
+  verdict = @verdict(end)
+  if verdict.by_latest_marks and verdict.status != :absent { return @standing_path(lineage, end) }
+  @inherited_path(lineage, end)
+}
+
+// Goes back to a mark that stands at the edition and has its status. The editions on the way may
+// have another status, where a mark still stood that's superseded by the end.
+fn Track.standing_path(self, lineage: Lineage, end: Position) -> List<Position> {
+  proved require end < @verdicts.size and @verdicts[end].status != :absent
+  proved require follows_rules(lineage, @marks, :latest_marks, @verdicts)
+  claim @is_standing_path(lineage, result, end)
+
+  status = @verdict(end).status
+  starts = standing_marks(lineage, @marks, end).filter(at => @verdict(at).status == status)
+  leads_back = descent.at_or_below(lineage, starts)
+  var path: List<Position> = [end], at = end
+  while not @marks.has(at) {
+    decreases at
+
+    parents = lineage.parents[at]
+    at = parents.first_where(parent => leads_back[parent] and @verdict(parent).status == status)
+      else parents.first_where(parent => leads_back[parent])
+      else panic("a mark that stands is reached through a parent")
+    path.push(at)
+  }
+
+  path.reversed()
+}
+
+// Goes back through the editions that handed a status down to this one. Where several parents have
+// that status, it takes the one that's listed first.
+fn Track.inherited_path(self, lineage: Lineage, end: Position) -> List<Position> {
+  proved require end < @verdicts.size and not @goes_by_standing(end)
+  proved require any policy: Policy { follows_rules(lineage, @marks, policy, @verdicts) }
+  claim @is_inherited_path(lineage, result, end)
 
   var path: List<Position> = [end], at = end
   while not @marks.has(at) and not lineage.parents[at].is_empty() {
@@ -190,15 +227,57 @@ pub spec fn Track.is_for(self, lineage: Lineage, marks: [Mark], policy: Policy) 
   are_placed(lineage, marks, @marks) and follows_rules(lineage, @marks, policy, @verdicts)
 }
 
-// The path starts at a mark, or at an edition with no parents. From there it goes from parent to
-// child until the end, with the same status all the way and past no other mark. At a merge,
-// it comes through the first parent that has that status.
 pub spec fn Track.is_deciding_path(
   self,
   lineage: Lineage,
   path: [Position],
   end: Position,
 ) -> Bool {
+  if @goes_by_standing(end) { return @is_standing_path(lineage, path, end) }
+  @is_inherited_path(lineage, path, end)
+}
+
+spec fn Track.goes_by_standing(self, end: Position) -> Bool {
+  @verdicts[end].by_latest_marks and @verdicts[end].status != :absent
+}
+
+// The path starts at a mark that stands at the end and has its status. From there it goes from
+// parent to child until the end, past no other mark.
+spec fn Track.is_standing_path(self, lineage: Lineage, path: [Position], end: Position) -> Bool {
+  path.size > 0
+    and path[path.size - 1] == end
+    and (every at in path { at <= end })
+    and @may_start(lineage, path[0], end)
+    and every step in 1..path.size {
+      lineage.parents[path[step]].has(path[step - 1])
+        and not @marks.has(path[step])
+        and @way_back(lineage, path[step], end) == path[step - 1]
+    }
+}
+
+spec fn Track.may_start(self, lineage: Lineage, start: Position, end: Position) -> Bool {
+  stands(lineage, @marks, start, end) and @verdicts[start].status == @verdicts[end].status
+}
+
+spec fn Track.leads_back(self, lineage: Lineage, at: Position, end: Position) -> Bool {
+  any start, _ in @marks {
+    @may_start(lineage, start, end) and lineage.is_at_or_below(at, start)
+  }
+}
+
+// Of the parents that lead back to such a mark, the first with the end's status, or else the first.
+spec fn Track.way_back(self, lineage: Lineage, at: Position, end: Position) -> Position? {
+  parents = lineage.parents[at]
+  parents.first_where(
+    parent => @leads_back(lineage, parent, end)
+      and @verdicts[parent].status == @verdicts[end].status
+  ) else parents.first_where(parent => @leads_back(lineage, parent, end))
+}
+
+// The path starts at a mark, or at an edition with no parents. From there it goes from parent to
+// child until the end, with the same status all the way and past no other mark. At a merge,
+// it comes through the first parent that has that status.
+spec fn Track.is_inherited_path(self, lineage: Lineage, path: [Position], end: Position) -> Bool {
   path.size > 0
     and path[path.size - 1] == end
     and (every at in path { at <= end and @verdicts[at].status == @verdicts[end].status })

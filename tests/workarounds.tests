@@ -36,6 +36,7 @@ test "a workaround on which parents disagree follows the policy, and is flagged 
     status: if is_offered { :applies } else { :fixed },
     parents_disagree: true,
     depends_on_policy: true,
+    by_latest_marks: policy == :latest_marks,
   }
 
   expect catalog.report("3.0").flags == [Flag { notice: "leak", workaround: "clamp", verdict }]

@@ -130,6 +130,21 @@ fn World.mark(self, marks: [Mark], at: Int) -> Mark? {
   marks.first_where(mark => edition_of(mark) == @names[at])
 }
 
+fn World.descends(self, at: Int, ancestor: Int) -> Bool {
+  @parents[at].any(parent => parent == ancestor or @descends(parent, ancestor))
+}
+
+// The editions, in no particular order, whose marks stand at this one and have this status.
+fn World.standing(self, marks: [Mark], at: Int, status: Status) -> List<Int> {
+  marked = @order.filter(
+    other => (other == at or @descends(at, other)) and @mark(marks, other) is not none
+  )
+  marked.filter(own => {
+    not marked.any(later => @descends(later, own))
+      and status == if @mark(marks, own) is some(:fixed(_)) { :fixed } else { :applies }
+  })
+}
+
 fn World.status(self, marks: [Mark], at: Int, policy: Policy) -> Status {
   if @mark(marks, at) is some(own) {
     return if own is :fixed(_) { :fixed } else { :applies }
@@ -141,6 +156,10 @@ fn World.status(self, marks: [Mark], at: Int, policy: Policy) -> Status {
     :any_parent | :first_parent => [:applies, :fixed, :absent]
     :all_parents => [:fixed, :absent, :applies]
     :fix_wins => [:fixed, :applies, :absent]
+    :latest_marks => {
+      if @standing(marks, at, :applies).size > 0 { return :applies }
+      return if @standing(marks, at, :fixed).size > 0 { :fixed } else { :absent }
+    }
   }
 
   preferred.first_where(status => above.has(status)) else :absent
@@ -161,6 +180,10 @@ pub fn World.verdict(self, marks: [Mark], at: Int, policy: Policy) -> Verdict {
     depends_on_policy: Policy.all.any(other => {
       @applies(marks, at, other) != @applies(marks, at, policy)
     }),
+    contested: policy == :latest_marks
+      and @standing(marks, at, :applies).size > 0
+      and @standing(marks, at, :fixed).size > 0,
+    by_latest_marks: policy == :latest_marks,
   }
 }
 
@@ -190,13 +213,22 @@ pub fn World.report(self, at: Int, policy: Policy) -> Report {
     affecting.push(Finding { notice: notice.id, summary: notice.summary, verdict, workarounds })
   }
 
-  flags.retain(flag => flag.verdict.parents_disagree or flag.verdict.depends_on_policy)
+  flags.retain(flag => {
+    flag.verdict.parents_disagree
+      or if policy == :latest_marks {
+        flag.verdict.contested
+      } else {
+        flag.verdict.depends_on_policy
+      }
+  })
+
   Report { affecting, flags }
 }
 
 // An edition with no mark is explained by the first of its parents that has its status.
 pub fn World.explain(self, marks: [Mark], at: Int, policy: Policy) -> Explanation {
   verdict = @verdict(marks, at, policy)
+  if policy == :latest_marks and verdict.status != :absent { return @explain_standing(marks, at) }
   step = Step { edition: @names[at], parents_disagree: verdict.parents_disagree }
   mark = @mark(marks, at)
   if mark is not none or @parents[at].is_empty() {
@@ -206,6 +238,28 @@ pub fn World.explain(self, marks: [Mark], at: Int, policy: Policy) -> Explanatio
   alike = @parents[at].filter(parent => @status(marks, parent, policy) == verdict.status)
   above = @explain(marks, alike[0], policy)
   Explanation { verdict, mark: above.mark, path: above.path + [step] }
+}
+
+fn World.explain_standing(self, marks: [Mark], end: Int) -> Explanation {
+  verdict = @verdict(marks, end, :latest_marks)
+  starts = @standing(marks, end, verdict.status)
+  var path: List<Int> = [end]
+  while not starts.has(path[0]) {
+    ways = @parents[path[0]].filter(
+      parent => starts.any(start => start == parent or @descends(parent, start))
+    )
+    alike = ways.filter(parent => @status(marks, parent, :latest_marks) == verdict.status)
+    path.insert(0, (alike + ways)[0])
+  }
+
+  Explanation {
+    verdict,
+    mark: @mark(marks, path[0]),
+    path: path.map(at => Step {
+      edition: @names[at],
+      parents_disagree: @disagree(marks, at, :latest_marks),
+    }),
+  }
 }
 
 // Goes down a generation at a time, until one has a free edition.
