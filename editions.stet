@@ -50,11 +50,15 @@ pub data Explanation {
   mark: Mark?,
   // From the mark's edition, or else one with no parents, down to the edition that was asked about.
   path: List<Step>,
+  // If the verdict is contested, the editions of all the fixes that stand, in the order of
+  // `editions()`. Otherwise it's empty.
+  standing_fixes: List<Text> = [],
 }
 
 pub data Step { edition: Text, parents_disagree: Bool }
 
-// Prints as in `introduced at 1.1 -> 2.0 -> 3.0 (parents disagree)`.
+// Prints as in `introduced at 1.1 -> 2.0 -> 3.0 (parents disagree)`. One that's contested ends as
+// in `; but fixed at 1.2, 2.1`.
 pub Explanation is Shown {
   fn text(self) -> Text {
     steps = @path.map(step => {
@@ -69,7 +73,9 @@ pub Explanation is Shown {
       some(:carried_over(_, from)) => "carried over from {from} to"
     }
 
-    "{cause} {steps.join(" -> ")}"
+    line = "{cause} {steps.join(" -> ")}"
+    if @standing_fixes.is_empty() { return line }
+    "{line}; but fixed at {@standing_fixes.join(", ")}"
   }
 }
 
@@ -344,6 +350,7 @@ fn Catalog.explanation(self, marked: Track, end: Position) -> Explanation {
     path: path.map(at => {
       Step { edition: @lineage.names[at], parents_disagree: marked.verdict(at).parents_disagree }
     }),
+    standing_fixes: marked.contesting_fixes(@lineage, end).map(at => @lineage.names[at]),
   }
 }
 
@@ -364,14 +371,20 @@ spec fn is_true_of_input(reason: Refusal, editions: [Edition], notices: [Notice]
       and any notice in notices { is_true_of_notice(reason, ancestry, notice) })
 }
 
-// Whether an explanation spells out a deciding path, with that path's mark and flags.
+// Whether an explanation spells out a deciding path, with that path's mark and flags, and the
+// fixes that contest it.
 spec fn explains(
   explanation: Explanation,
   ancestry: Lineage,
   marked: Track,
   end: Position,
 ) -> Bool {
-  explanation.verdict == marked.verdicts[end] and any path: List<Position> {
+  has_its_fixes = any fixes: List<Position> {
+    marked.are_contesting_fixes(ancestry, fixes, end)
+      and explanation.standing_fixes == fixes.map(at => ancestry.names[at])
+  }
+
+  has_its_fixes and explanation.verdict == marked.verdicts[end] and any path: List<Position> {
     marked.is_deciding_path(ancestry, path, end)
       and explanation.mark == marked.marks.get(path[0])
       and explanation.path.size == path.size

@@ -206,6 +206,15 @@ fn Track.inherited_path(self, lineage: Lineage, end: Position) -> List<Position>
   path.reversed()
 }
 
+// Returns the editions of the fixes that stand at this one, if it's contested.
+pub fn Track.contesting_fixes(self, lineage: Lineage, end: Position) -> List<Position> {
+  proved require end < @verdicts.size and @verdicts.size == lineage.parents.size
+  claim @are_contesting_fixes(lineage, result, end)
+
+  if not @verdict(end).contested { return [] }
+  standing_marks(lineage, @marks, end).filter(at => @marks.get(at) is some(:fixed(_)))
+}
+
 // Where several marks on one edition agree, the first stands for them all.
 fn place(lineage: Lineage, marks: [Mark]) -> Map<Position, Mark> fails Fault {
   claim if succeeds { are_placed(lineage, marks, result) }
@@ -291,6 +300,21 @@ spec fn Track.is_inherited_path(self, lineage: Lineage, path: [Position], end: P
 
 spec fn Track.first_alike(self, lineage: Lineage, at: Position) -> Position? {
   lineage.parents[at].first_where(parent => @verdicts[parent].status == @verdicts[at].status)
+}
+
+// Every fix that stands at a contested edition is there once, in order, and nothing else is.
+pub spec fn Track.are_contesting_fixes(
+  self,
+  lineage: Lineage,
+  fixes: [Position],
+  end: Position,
+) -> Bool {
+  if not @verdicts[end].contested { return fixes.size == 0 }
+  (every at in fixes { at <= end })
+    and (every index in 1..fixes.size { fixes[index - 1] < fixes[index] })
+    and every at: Position {
+      fixes.has(at) == (@marks.get(at) is some(:fixed(_)) and stands(lineage, @marks, at, end))
+    }
 }
 
 // No mark is made up or misplaced, and each one that was given takes effect at its edition. Of

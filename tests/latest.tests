@@ -85,6 +85,8 @@ test "a path never starts at a superseded mark, even one with the right status" 
 test "a fix of the source doesn't supersede a copy, which is contested until it's fixed too" {
   marks: List<Mark> = [:introduced("1.1"), :carried_over("2.0", "1.1"), :fixed("1.2")]
   expect judged(with_leak(marks), "3.1") == "applies, depends, contested: flagged"
+  expect why(with_leak(marks), "3.1")
+    == "carried over from 1.1 to 2.0 -> 2.1 -> 3.0 (parents disagree) -> 3.1; but fixed at 1.2"
   expect judged(with_leak(marks + [Mark.fixed("3.0")]), "3.1") == "fixed"
 
   editions = releases() + [edition("2.2", ["2.1"]), edition("4.0", ["3.1", "2.2"])]
@@ -107,8 +109,27 @@ test "a merge is fixed if each parent brings the fix that the other lacks" {
   marks: List<Mark> = [:introduced("a"), :introduced("b"), :fixed("a2"), :fixed("b2")]
   catalog = with_leak(marks, editions: editions)
   expect judged(catalog, each("x", "y")) == "applies, disagree, depends, contested: flagged"
+  expect why(catalog, "x") == "introduced at a -> x (parents disagree); but fixed at b2"
   expect judged(catalog, "z") == "fixed, depends"
   expect why(catalog, "z") == "fixed at b2 -> x (parents disagree) -> z"
+}
+
+test "only a contested explanation gives the standing fixes, in the catalog's order" {
+  editions = [
+    edition("r"),
+    edition("s", ["r"]),
+    edition("q", ["r"]),
+    edition("p", ["r"]),
+    edition("m", ["p", "q", "s"]),
+  ]
+  settled: List<Mark> = [:introduced("r"), :fixed("p"), :fixed("s")]
+  marks = settled + [Mark.reintroduced("q")]
+  catalog = with_leak(marks, editions: editions)
+  expect judged(catalog, "m") == "applies, disagree, depends, contested: flagged"
+  expect why(catalog, "m") == "reintroduced at q -> m (parents disagree); but fixed at s, p"
+  expect catalog.explain("m", "leak").standing_fixes == ["s", "p"]
+  expect with_leak(settled, editions: editions).explain("m", "leak").standing_fixes.is_empty()
+  expect with_leak(marks, :any_parent, editions).explain("m", "leak").standing_fixes.is_empty()
 }
 
 test "a workaround that stopped working on one side isn't offered below the merge" {
@@ -122,4 +143,6 @@ test "a contested workaround is offered, with a flag" {
   verdict = report.affecting[0].workarounds[0].verdict
   expect words(verdict) == "applies, depends, contested: flagged"
   expect report.flags == [Flag { notice: "leak", workaround: "clamp", verdict }]
+  expect "{catalog.explain_workaround("3.1", "leak", "clamp")}"
+    == "introduced at 1.1 -> 1.2 -> 3.0 (parents disagree) -> 3.1; but fixed at 2.0"
 }

@@ -252,6 +252,7 @@ fn World.explain_standing(self, marks: [Mark], end: Int) -> Explanation {
     path.insert(0, (alike + ways)[0])
   }
 
+  fixes = @standing(marks, end, :fixed)
   Explanation {
     verdict,
     mark: @mark(marks, path[0]),
@@ -259,6 +260,9 @@ fn World.explain_standing(self, marks: [Mark], end: Int) -> Explanation {
       edition: @names[at],
       parents_disagree: @disagree(marks, at, :latest_marks),
     }),
+    standing_fixes: @listed()
+      .filter(at => verdict.contested and fixes.has(at))
+      .map(at => @names[at]),
   }
 }
 
