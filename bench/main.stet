@@ -1,5 +1,6 @@
-// Times each call on a large lineage. Its arguments are the numbers of editions and of notices.
-import editions { Catalog, Edition, Notice }
+// Times each call on a large lineage, under the cautious policy and under `latest_marks`. Its
+// arguments are the numbers of editions and of notices.
+import editions { Catalog, Edition, Notice, Policy }
 
 // One long line in which every tenth edition is a merge, declared newest first.
 fn lineage(size: Int) -> List<Edition> {
@@ -27,13 +28,17 @@ fn main() -> u8 {
     Notice { id: "n{n}", marks: [:introduced("e{n % (size - 1)}"), :fixed(last)] }
   })
 
-  var start = Clock.monotonic()
-  catalog = Catalog(declared, notices, :any_parent)
-  lap(edit start, "build: {catalog.editions().size} editions")
-  lap(edit start, "report: {catalog.report("e{size - 2}").affecting.size} notices")
-  lap(edit start, "explain: {catalog.explain("e{size - 2}", "n0").path.size} editions")
-  nearest = catalog.nearest_free("e0", notices.map(notice => notice.id))
-  lap(edit start, "nearest: {nearest.map(free => free.edition).join(" ")}")
+  for policy in [Policy.any_parent, :latest_marks] {
+    Console.print("{policy}")
+    var start = Clock.monotonic()
+    catalog = Catalog(declared, notices, policy)
+    lap(edit start, "build: {catalog.editions().size} editions")
+    lap(edit start, "report: {catalog.report("e{size - 2}").affecting.size} notices")
+    lap(edit start, "explain: {catalog.explain("e{size - 2}", "n0").path.size} editions")
+    nearest = catalog.nearest_free("e0", notices.map(notice => notice.id))
+    lap(edit start, "nearest: {nearest.map(free => free.edition).join(" ")}")
+  }
+
   0
 }
 

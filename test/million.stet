@@ -1,27 +1,27 @@
 // Builds a chain of a million editions with a mark on every fifth one, both ways round. A check
 // that walked the lineage for each fix would take many minutes.
-import editions { Catalog, Edition, Mark, Notice }
+import editions { Catalog, Edition, Mark, Notice, Policy }
 
 const size = 1_000_000
 
-// Returns the last edition's status, or the refusal.
-fn outcome(chain: [Edition], starts_fixed: Bool) -> Text {
+// Returns the last edition's status and explanation, or the refusal.
+fn outcome(chain: [Edition], policy: Policy, starts_fixed: Bool) -> Text {
   marks = List.filled_by(size / 5, n => {
     if (n % 2 == 0) == starts_fixed { Mark.fixed("{5 * n}") } else { Mark.introduced("{5 * n}") }
   })
 
-  catalog = Catalog(chain, [Notice { id: "leak", marks }], :any_parent) catch refusal {
+  catalog = Catalog(chain, [Notice { id: "leak", marks }], policy) catch refusal {
     return "{refusal}"
   }
 
-  "{catalog.verdict("{size - 1}", "leak").status}"
+  "{catalog.verdict("{size - 1}", "leak").status}: {catalog.explain("{size - 1}", "leak")}"
 }
 
-fn check(chain: [Edition], starts_fixed: Bool, expected: Str) {
+fn check(chain: [Edition], policy: Policy, starts_fixed: Bool, expected: Str) {
   start = Clock.monotonic()
-  found = outcome(chain, starts_fixed)
+  found = outcome(chain, policy, starts_fixed)
   time = Clock.monotonic() - start
-  Console.print("{found}, in {time}")
+  Console.print("{policy}: {found}, in {time}")
   if found != expected { panic("that isn't the right answer") }
   if time > 20s {
     panic("that took too long, even for a slow and busy machine")
@@ -33,10 +33,10 @@ fn main() {
     Edition { name: "{at}", parents: if at == 0 { [] } else { ["{at - 1}"] } }
   })
 
-  check(chain, starts_fixed: false, expected: "fixed")
-  check(
-    chain,
-    starts_fixed: true,
-    expected: `notice "leak" is fixed at "0" before it was introduced`,
-  )
+  fixed = "fixed: fixed at 999995 -> 999996 -> 999997 -> 999998 -> 999999"
+  refused = `notice "leak" is fixed at "0" before it was introduced`
+  for policy in [Policy.any_parent, :latest_marks] {
+    check(chain, policy, starts_fixed: false, expected: fixed)
+    check(chain, policy, starts_fixed: true, expected: refused)
+  }
 }
