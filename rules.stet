@@ -62,6 +62,7 @@ pub fn Mark.status(self) -> Status {
 
 // Returns a verdict for each edition, by its position.
 pub fn spread(lineage: Lineage, marks: Map<Position, Mark>, policy: Policy) -> List<Verdict> {
+  proved require every at, _ in marks { at < lineage.parents.size }
   claim follows_rules(lineage, marks, policy, result)
 
   standings = if policy == :latest_marks { survey(lineage, marks) } else { List<Standing>() }

@@ -1,5 +1,7 @@
 // Which marks stand at an edition, because no later mark in its ancestry has superseded them.
-import ./lineage { Lineage, Position }
+part proofs/standing
+
+import ./lineage { Lineage, Position, descent_comes_by_children }
 import ./rules { Mark }
 
 // The kinds of mark that stand at an edition.
@@ -13,6 +15,7 @@ data Fates { standing: u64 = 0, superseded: u64 = 0 }
 
 // Says what stands at each edition, by its position.
 pub fn survey(lineage: Lineage, marks: Map<Position, Mark>) -> List<Standing> {
+  proved require every at, _ in marks { at < lineage.parents.size }
   claim result.size == lineage.parents.size
   claim every at, standing in result { standing == standing_at(lineage, marks, at) }
 
@@ -22,65 +25,125 @@ pub fn survey(lineage: Lineage, marks: Map<Position, Mark>) -> List<Standing> {
   // Marks that are close together tend to be superseded together, which ends their pass early.
   marked = marks.keys().sorted()
   var found = List.filled(lineage.parents.size, Standing {})
-  for batch in marked.chunks(batch_size) {
-    follow(lineage, is_marked, batch, fix_bits(marks, batch), edit found)
+  var done = 0
+  while done < marked.size {
+    invariant 0 <= done <= marked.size and found.size == lineage.parents.size
+    invariant every at, standing in found {
+      standing == Standing {}.plus(lineage, marks, marked[..done], at)
+    }
+
+    decreases marked.size - done
+
+    next = min(done + batch_size, marked.size)
+    follow(lineage, marks, is_marked, marked[done..next], edit found)
+    done = next
   }
 
   found
-}
-
-fn fix_bits(marks: Map<Position, Mark>, batch: [Position]) -> u64 {
-  var bits: u64 = 0
-  for index, at in batch {
-    if marks.get(at) is some(:fixed(_)) { bits |= u64(1) << index }
-  }
-
-  bits
 }
 
 // Adds a batch's marks to `found` wherever they stand. It starts at the first of them, and stops
 // once there's no edition left that could inherit one.
 fn follow(
   lineage: Lineage,
+  marks: Map<Position, Mark>,
   is_marked: [Bool],
   batch: [Position],
-  fixes: u64,
   edit found: List<Standing>,
 ) {
+  proved require found.size == lineage.parents.size and is_batch(lineage, marks, batch)
+  proved require is_marked.size == found.size
+    and every at, has in is_marked { has == marks.has(at) }
+  claim found.size == lineage.parents.size
+  claim every at, standing in found { standing == (old found)[at].plus(lineage, marks, batch, at) }
+
+  fixes = fix_bits(marks, batch)
   start = batch[0]
   var passed = List<Fates>(), at = start, last = batch[batch.size - 1], met = 0
   while at <= last {
+    invariant found.size == lineage.parents.size
+    invariant at == start + passed.size
+      and at <= last + 1
+      and batch[batch.size - 1] <= last < found.size
+    invariant 0 <= met <= batch.size
+      and every index, marked in batch { (index < met) == (marked < at) }
+    invariant every other in start..at {
+      passed[other - start].are_for(lineage, marks, batch, other)
+    }
+
+    invariant every marked in batch { has_heirs_within(lineage, marks, marked, at, last) }
+    invariant every other in 0..at {
+      found[other] == (old found)[other].plus(lineage, marks, batch, other)
+    }
+
+    invariant every other in at..found.size { found[other] == (old found)[other] }
+    decreases found.size - at
+
     var fates = inherit(lineage.parents[at], passed, start)
+    proof fates_are_inherited(lineage, marks, batch, passed, at, fates)
     if is_marked[at] {
+      spec inherited = fates
       fates = Fates { superseded: fates.superseded | fates.standing }
+      if met < batch.size and batch[met] == at {
+        proof set_bit_if(0, met, true)
+        fates.standing = u64(1) << met
+        met += 1
+      }
+
+      proof a_mark_supersedes_all_above(lineage, marks, batch, at, inherited, fates)
     }
 
-    if met < batch.size and batch[met] == at {
-      fates.standing = u64(1) << met
-      met += 1
-    }
-
+    prove fates.are_for(lineage, marks, batch, at)
+    proof bits_tell_what_stands(lineage, marks, batch, at, fates, fixes)
     if (fates.standing & ~fixes) != 0 { found[at].has_problem = true }
     if (fates.standing & fixes) != 0 { found[at].has_fix = true }
-    if fates.standing != 0 {
-      for child in lineage.children[at] { last = max(last, child) }
-    }
+    if fates.standing != 0 and lineage.children[at].max() is some(child) { last = max(last, child) }
 
     passed.push(fates)
     at += 1
   }
+
+  prove every marked in batch, other in at..found.size {
+    not stands(lineage, marks, marked, other)
+  } by {
+    nothing_stands_past_the_heirs(lineage, marks, marked, last, other)
+  }
+}
+
+fn fix_bits(marks: Map<Position, Mark>, batch: [Position]) -> u64 {
+  proved require batch.size <= batch_size
+  claim are_fix_bits(marks, batch, result)
+
+  var bits: u64 = 0
+  for index, at in batch {
+    invariant are_fix_bits(marks, batch[..index], bits)
+
+    proof set_bit_if(bits, index, true)
+    if marks.get(at) is some(:fixed(_)) { bits |= u64(1) << index }
+  }
+
+  bits
 }
 
 // A mark that's superseded for one parent stays so, even if it stands for another. `passed` begins
 // at the position `start`.
 fn inherit(parents: [Position], passed: [Fates], start: Position) -> Fates {
+  proved require every parent in parents { parent < start + passed.size }
+  claim result.are_from(parents, passed, start)
+
   var standing: u64 = 0, superseded: u64 = 0
-  for parent in parents {
+  for done, parent in parents {
+    invariant Fates { standing, superseded }.are_union(parents[..done], passed, start)
+
     if parent < start { continue }
-    standing |= passed[parent - start].standing
-    superseded |= passed[parent - start].superseded
+    above = passed[parent - start]
+    proof bits_combine(standing, above.standing)
+    proof bits_combine(superseded, above.superseded)
+    standing |= above.standing
+    superseded |= above.superseded
   }
 
+  proof bits_combine(standing, superseded)
   Fates { standing: standing & ~superseded, superseded }
 }
 
@@ -99,6 +162,19 @@ pub fn standing_marks(
   var is_behind_a_mark = List.filled(lineage.parents.size, false)
   var found = List<Position>()
   for at in reverse 0..end + 1 {
+    invariant is_above.size == lineage.parents.size and is_behind_a_mark.size == is_above.size
+    invariant every other in at..is_above.size {
+      is_above[other] == lineage.is_at_or_below(end, other)
+        and is_behind_a_mark[other] == is_superseded(lineage, marks, other, end)
+    }
+
+    invariant every other: Position {
+      found.has(other) == (other >= at and stands(lineage, marks, other, end))
+    }
+
+    invariant every index in 1..found.size { found[index - 1] > found[index] }
+
+    proof superseding_comes_by_children(lineage, marks, at, end)
     children = lineage.children[at]
     is_above[at] = at == end or children.any(child => is_above[child])
     is_behind_a_mark[at] = children.any(child => {

@@ -95,3 +95,16 @@ pub proof fn descent_starts_at_a_child(lineage: Lineage, below: Int, at: Positio
     descent_starts_at_a_child(lineage, next, at)
   }
 }
+
+pub proof fn descent_comes_by_children(lineage: Lineage, below: Int, at: Position) {
+  require at < lineage.parents.size
+  claim (below != at and lineage.is_at_or_below(below, at))
+    == any child in lineage.children[at] { lineage.is_at_or_below(below, child) }
+
+  descent_starts_at_a_child(lineage, below, at)
+  prove every child in lineage.children[at] {
+    if lineage.is_at_or_below(below, child) { below != at and lineage.is_at_or_below(below, at) }
+  } by {
+    descent_passes_up(lineage, below, child, at)
+  }
+}

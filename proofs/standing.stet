@@ -1,0 +1,356 @@
+// How what stands at an edition can be told from its parents, or from the children on the way to
+// it.
+part of standing
+
+// A mark is superseded if it is for a parent, or if it comes down to an edition with its own mark.
+proof fn superseding_comes_by_parents(
+  lineage: Lineage,
+  marks: Map<Position, Mark>,
+  marked: Position,
+  at: Position,
+) {
+  require at < lineage.parents.size
+  claim is_superseded(lineage, marks, marked, at) == any parent in lineage.parents[at] {
+    is_superseded(lineage, marks, marked, parent)
+      or (marks.has(at) and lineage.is_at_or_below(parent, marked))
+  }
+
+  prove lineage.is_at_or_below(at, at)
+}
+
+proof fn standing_comes_by_parents(
+  lineage: Lineage,
+  marks: Map<Position, Mark>,
+  marked: Position,
+  at: Position,
+) {
+  require at < lineage.parents.size
+  claim if marks.has(at) { stands(lineage, marks, marked, at) == (marked == at) }
+  claim if not marks.has(at) {
+    stands(lineage, marks, marked, at)
+      == (not is_superseded(lineage, marks, marked, at)
+        and any parent in lineage.parents[at] { stands(lineage, marks, marked, parent) })
+  }
+
+  superseding_comes_by_parents(lineage, marks, marked, at)
+}
+
+spec fn is_batch(lineage: Lineage, marks: Map<Position, Mark>, batch: [Position]) -> Bool {
+  1 <= batch.size <= batch_size
+    and (every at in batch { at < lineage.parents.size and marks.has(at) })
+    and every index, at in batch {
+      every earlier in 0..index { batch[earlier] < at }
+    }
+}
+
+spec fn are_fix_bits(marks: Map<Position, Mark>, batch: [Position], bits: u64) -> Bool {
+  every index in 0..64 {
+    has_bit(bits, index) == (index < batch.size and marks.get(batch[index]) is some(:fixed(_)))
+  }
+}
+
+// Whether each bit says what has become of its mark at this edition.
+spec fn Fates.are_for(
+  self,
+  lineage: Lineage,
+  marks: Map<Position, Mark>,
+  batch: [Position],
+  at: Int,
+) -> Bool {
+  every index in 0..64 {
+    has_bit(@standing, index) == (index < batch.size and stands(lineage, marks, batch[index], at))
+      and has_bit(@superseded, index)
+        == (index < batch.size and is_superseded(lineage, marks, batch[index], at))
+  }
+}
+
+// Adds those of these marks that stand at an edition.
+spec fn Standing.plus(
+  self,
+  lineage: Lineage,
+  marks: Map<Position, Mark>,
+  batch: [Position],
+  at: Int,
+) -> Standing {
+  Standing {
+    has_problem: @has_problem or any marked in batch {
+      marks.get(marked) is not some(:fixed(_)) and stands(lineage, marks, marked, at)
+    },
+    has_fix: @has_fix or any marked in batch {
+      marks.get(marked) is some(:fixed(_)) and stands(lineage, marks, marked, at)
+    },
+  }
+}
+
+proof fn bits_combine(a: u64, b: u64) {
+  claim every index in 0..64 {
+    has_bit(a | b, index) == (has_bit(a, index) or has_bit(b, index))
+  }
+
+  claim every index in 0..64 {
+    has_bit(a & b, index) == (has_bit(a, index) and has_bit(b, index))
+  }
+
+  claim every index in 0..64 {
+    has_bit(a & ~b, index) == (has_bit(a, index) and not has_bit(b, index))
+  }
+}
+
+proof fn only_zero_has_no_bits(bits: u64) {
+  claim (bits != 0) == any index in 0..64 { has_bit(bits, index) }
+}
+
+spec fn Fates.are_union(self, parents: [Position], passed: [Fates], start: Position) -> Bool {
+  every index in 0..64 {
+    has_bit(@standing, index) == stands_for_some(parents, passed, start, index)
+      and has_bit(@superseded, index) == is_superseded_for_some(parents, passed, start, index)
+  }
+}
+
+spec fn Fates.are_from(self, parents: [Position], passed: [Fates], start: Position) -> Bool {
+  every index in 0..64 {
+    has_bit(@standing, index)
+        == (stands_for_some(parents, passed, start, index) and not has_bit(@superseded, index))
+      and has_bit(@superseded, index) == is_superseded_for_some(parents, passed, start, index)
+  }
+}
+
+spec fn stands_for_some(parents: [Position], passed: [Fates], start: Position, index: Int) -> Bool {
+  any parent in parents {
+    passed.get(parent - start) is some(fates) and has_bit(fates.standing, index)
+  }
+}
+
+spec fn is_superseded_for_some(
+  parents: [Position],
+  passed: [Fates],
+  start: Position,
+  index: Int,
+) -> Bool {
+  any parent in parents {
+    passed.get(parent - start) is some(fates) and has_bit(fates.superseded, index)
+  }
+}
+
+// Whether the marks that have a fate are those on the edition's ancestors.
+spec fn Fates.are_all_above(self, lineage: Lineage, batch: [Position], at: Int) -> Bool {
+  every index in 0..64 {
+    (has_bit(@standing, index) or has_bit(@superseded, index))
+      == (index < batch.size and batch[index] != at and lineage.is_at_or_below(at, batch[index]))
+  }
+}
+
+proof fn only_an_ancestor_is_superseded(
+  lineage: Lineage,
+  marks: Map<Position, Mark>,
+  marked: Position,
+  at: Position,
+) {
+  require at < lineage.parents.size
+  claim if is_superseded(lineage, marks, marked, at) { lineage.is_at_or_below(at, marked) }
+  decreases at
+
+  superseding_comes_by_parents(lineage, marks, marked, at)
+  prove every parent in lineage.parents[at] {
+    if is_superseded(lineage, marks, marked, parent) { lineage.is_at_or_below(parent, marked) }
+  } by {
+    only_an_ancestor_is_superseded(lineage, marks, marked, parent)
+  }
+}
+
+proof fn parents_bits_are_right(
+  lineage: Lineage,
+  marks: Map<Position, Mark>,
+  batch: [Position],
+  passed: [Fates],
+  at: Position,
+  index: Int,
+) {
+  require is_batch(lineage, marks, batch)
+    and at == batch[0] + passed.size
+    and at < lineage.parents.size
+  require every other in batch[0]..at {
+    passed[other - batch[0]].are_for(lineage, marks, batch, other)
+  }
+
+  require 0 <= index < 64
+  claim stands_for_some(lineage.parents[at], passed, batch[0], index)
+    == (index < batch.size
+      and any parent in lineage.parents[at] { stands(lineage, marks, batch[index], parent) })
+  claim is_superseded_for_some(lineage.parents[at], passed, batch[0], index)
+    == (index < batch.size
+      and any parent in lineage.parents[at] { is_superseded(lineage, marks, batch[index], parent) })
+
+  prove every parent in lineage.parents[at] {
+    if parent >= batch[0] {
+      passed[parent - batch[0]].are_for(lineage, marks, batch, parent)
+    }
+  }
+}
+
+proof fn fates_are_inherited(
+  lineage: Lineage,
+  marks: Map<Position, Mark>,
+  batch: [Position],
+  passed: [Fates],
+  at: Position,
+  fates: Fates,
+) {
+  require is_batch(lineage, marks, batch)
+    and at == batch[0] + passed.size
+    and at < lineage.parents.size
+  require every other in batch[0]..at {
+    passed[other - batch[0]].are_for(lineage, marks, batch, other)
+  }
+
+  require fates.are_from(lineage.parents[at], passed, batch[0])
+  claim fates.are_all_above(lineage, batch, at)
+  claim marks.has(at) or fates.are_for(lineage, marks, batch, at)
+
+  prove every index in 0..64 {
+    (has_bit(fates.standing, index) or has_bit(fates.superseded, index))
+      == (index < batch.size and batch[index] != at and lineage.is_at_or_below(at, batch[index]))
+  } by {
+    parents_bits_are_right(lineage, marks, batch, passed, at, index)
+    prove every parent in lineage.parents[at] {
+      if index < batch.size and is_superseded(lineage, marks, batch[index], parent) {
+        lineage.is_at_or_below(parent, batch[index])
+      }
+    } by {
+      only_an_ancestor_is_superseded(lineage, marks, batch[index], parent)
+    }
+  }
+
+  if marks.has(at) { return }
+  prove every index in 0..64 {
+    has_bit(fates.standing, index)
+        == (index < batch.size and stands(lineage, marks, batch[index], at))
+      and has_bit(fates.superseded, index)
+        == (index < batch.size and is_superseded(lineage, marks, batch[index], at))
+  } by {
+    parents_bits_are_right(lineage, marks, batch, passed, at, index)
+    if index < batch.size {
+      superseding_comes_by_parents(lineage, marks, batch[index], at)
+      standing_comes_by_parents(lineage, marks, batch[index], at)
+    }
+  }
+}
+
+proof fn a_mark_supersedes_all_above(
+  lineage: Lineage,
+  marks: Map<Position, Mark>,
+  batch: [Position],
+  at: Position,
+  inherited: Fates,
+  fates: Fates,
+) {
+  require at < lineage.parents.size
+    and marks.has(at)
+    and inherited.are_all_above(lineage, batch, at)
+  require fates.superseded == (inherited.superseded | inherited.standing)
+  require every index in 0..64 {
+    has_bit(fates.standing, index) == (index < batch.size and batch[index] == at)
+  }
+
+  claim fates.are_for(lineage, marks, batch, at)
+
+  bits_combine(inherited.superseded, inherited.standing)
+  prove every marked in batch {
+    stands(lineage, marks, marked, at) == (marked == at)
+      and is_superseded(lineage, marks, marked, at)
+        == (marked != at and lineage.is_at_or_below(at, marked))
+  } by {
+    standing_comes_by_parents(lineage, marks, marked, at)
+    only_an_ancestor_is_superseded(lineage, marks, marked, at)
+    prove lineage.is_at_or_below(at, at)
+  }
+}
+
+proof fn bits_tell_what_stands(
+  lineage: Lineage,
+  marks: Map<Position, Mark>,
+  batch: [Position],
+  at: Position,
+  fates: Fates,
+  fixes: u64,
+) {
+  require batch.size <= 64
+    and fates.are_for(lineage, marks, batch, at)
+    and are_fix_bits(marks, batch, fixes)
+  claim (fates.standing != 0) == any marked in batch { stands(lineage, marks, marked, at) }
+  claim ((fates.standing & fixes) != 0) == any marked in batch {
+    marks.get(marked) is some(:fixed(_)) and stands(lineage, marks, marked, at)
+  }
+
+  claim ((fates.standing & ~fixes) != 0) == any marked in batch {
+    marks.get(marked) is not some(:fixed(_)) and stands(lineage, marks, marked, at)
+  }
+
+  bits_combine(fates.standing, fixes)
+  only_zero_has_no_bits(fates.standing)
+  only_zero_has_no_bits(fates.standing & fixes)
+  only_zero_has_no_bits(fates.standing & ~fixes)
+}
+
+// Whether the children of the editions where a mark stands, before `done`, go no further than
+// `last`.
+spec fn has_heirs_within(
+  lineage: Lineage,
+  marks: Map<Position, Mark>,
+  marked: Position,
+  done: Int,
+  last: Int,
+) -> Bool {
+  every at, children in lineage.children {
+    if at < done and stands(lineage, marks, marked, at) {
+      every child in children { child <= last }
+    }
+  }
+}
+
+// This is why a pass can stop early.
+proof fn nothing_stands_past_the_heirs(
+  lineage: Lineage,
+  marks: Map<Position, Mark>,
+  marked: Position,
+  last: Position,
+  at: Position,
+) {
+  require marked <= last < at < lineage.parents.size
+  require has_heirs_within(lineage, marks, marked, last + 1, last)
+  claim not stands(lineage, marks, marked, at)
+  decreases at
+
+  prove every parent in lineage.parents[at] {
+    if parent > last { not stands(lineage, marks, marked, parent) }
+  } by {
+    nothing_stands_past_the_heirs(lineage, marks, marked, last, parent)
+  }
+
+  standing_comes_by_parents(lineage, marks, marked, at)
+}
+
+proof fn superseding_comes_by_children(
+  lineage: Lineage,
+  marks: Map<Position, Mark>,
+  at: Position,
+  end: Position,
+) {
+  require at < lineage.parents.size and end < lineage.parents.size
+  claim lineage.is_at_or_below(end, at)
+    == (at == end or any child in lineage.children[at] { lineage.is_at_or_below(end, child) })
+  claim is_superseded(lineage, marks, at, end) == any child in lineage.children[at] {
+    is_superseded(lineage, marks, child, end)
+      or (lineage.is_at_or_below(end, child) and marks.has(child))
+  }
+
+  descent_comes_by_children(lineage, end, at)
+  prove every later, _ in marks {
+    (later != at and lineage.is_at_or_below(later, at))
+      == any child in lineage.children[at] { lineage.is_at_or_below(later, child) }
+  } by {
+    descent_comes_by_children(lineage, later, at)
+  }
+
+  prove every child in lineage.children[at] { lineage.is_at_or_below(child, child) }
+}
