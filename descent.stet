@@ -10,8 +10,18 @@ pub fn at_or_below(lineage: Lineage, starts: [Position]) -> List<Bool> {
   }
 
   var is_below = List.filled(lineage.parents.size, false)
-  for start in starts { is_below[start] = true }
+  for done, start in starts {
+    invariant every at, is_start in is_below { is_start == starts[..done].has(at) }
+
+    is_below[start] = true
+  }
+
   for at, parents in lineage.parents {
+    invariant every other in at..is_below.size { is_below[other] == starts.has(other) }
+    invariant every other in 0..at {
+      is_below[other] == any start in starts { lineage.is_at_or_below(other, start) }
+    }
+
     if parents.any(parent => is_below[parent]) { is_below[at] = true }
   }
 

@@ -342,6 +342,7 @@ fn Catalog.explanation(self, marked: Track, end: Position) -> Explanation {
   proved require end < @lineage.names.size
   proved require rules.follows_rules(@lineage, marked.marks, @policy, marked.verdicts)
   claim explains(result, @lineage, marked, end)
+  claim never panics
 
   path = marked.deciding_path(@lineage, end)
   Explanation {
@@ -379,12 +380,13 @@ spec fn explains(
   marked: Track,
   end: Position,
 ) -> Bool {
+  if explanation.verdict != marked.verdicts[end] { return false }
   has_its_fixes = any fixes: List<Position> {
     marked.are_contesting_fixes(ancestry, fixes, end)
       and explanation.standing_fixes == fixes.map(at => ancestry.names[at])
   }
 
-  has_its_fixes and explanation.verdict == marked.verdicts[end] and any path: List<Position> {
+  has_its_fixes and any path: List<Position> {
     marked.is_deciding_path(ancestry, path, end)
       and explanation.mark == marked.marks.get(path[0])
       and explanation.path.size == path.size

@@ -4,7 +4,8 @@ import ./descent { are_fewest_steps }
 import ./faults { are_sound, has_origin, is_introduced_below, is_true_of }
 import ./lineage { Lineage, Position }
 import ./origin { origin_passes_on }
-import ./rules { Mark, Policy, Verdict, follows_rules }
+import ./rules { Mark, Policy, Verdict, follows_rules, status_comes_from_parents }
+import ./standing { only_ancestors_marks_count, twins_have_the_same_standing }
 import ./track { Track, every_mark_leaves_a_trace, introductions_are_below_parents }
 
 // Adding, changing or removing a mark, such as a fix, changes nothing outside its descendants.
@@ -30,6 +31,8 @@ pub proof fn a_mark_reaches_only_descendants(
       lineage, policy, marks, verdicts, new_marks, new_verdicts, marked, parent,
     )
   }
+
+  only_ancestors_marks_count(lineage, marks, new_marks, at)
 }
 
 // Whether a line of descent with no fix on it leads here from a place where the problem began.
@@ -66,6 +69,8 @@ pub proof fn only_an_unfixed_line_affects(
   } by {
     only_an_unfixed_line_affects(lineage, policy, marks, verdicts, parent)
   }
+
+  status_comes_from_parents(lineage, marks, verdicts, at)
 }
 
 // A verdict that doesn't say it depends on the policy is the same under every policy.
@@ -81,15 +86,18 @@ pub proof fn no_policy_decides_unnoticed(
   require follows_rules(lineage, marks, policy, verdicts)
   require follows_rules(lineage, marks, other_policy, others)
   require at < verdicts.size and not verdicts[at].depends_on_policy
-  claim verdicts[at].status == others[at].status
+  claim verdicts[at].status == others[at].status and not others[at].depends_on_policy
   decreases at
 
   if marks.has(at) { return }
   prove every parent in lineage.parents[at] {
-    verdicts[parent].status == others[parent].status
+    verdicts[parent].status == others[parent].status and not others[parent].depends_on_policy
   } by {
     no_policy_decides_unnoticed(lineage, marks, policy, verdicts, other_policy, others, parent)
   }
+
+  status_comes_from_parents(lineage, marks, verdicts, at)
+  status_comes_from_parents(lineage, marks, others, at)
 }
 
 // Nobody is sent to check a verdict for nothing. It says that it depends on the policy exactly
@@ -114,6 +122,8 @@ pub proof fn no_verdict_is_doubted_needlessly(
   } by {
     no_verdict_is_doubted_needlessly(lineage, marks, policy, verdicts, most, least, parent)
   }
+
+  status_comes_from_parents(lineage, marks, verdicts, at)
 }
 
 spec fn lies_between(verdict: Verdict, most: Verdict, least: Verdict) -> Bool {
@@ -144,6 +154,11 @@ pub proof fn names_and_order_decide_nothing(
       and (marks.get(own) is some(:fixed(_))) == (other_marks.get(twin) is some(:fixed(_)))
   }
 
+  // Under `latest_marks` it matters whether two lines share an ancestor, or each has its own.
+  require policy != :latest_marks or every own, twin in twins {
+    every earlier in 0..own { twins[earlier] != twin }
+  }
+
   claim verdicts[at] == others[twins[at]]
   decreases at
 
@@ -151,6 +166,10 @@ pub proof fn names_and_order_decide_nothing(
     names_and_order_decide_nothing(
       policy, lineage, marks, verdicts, other, other_marks, others, twins, parent,
     )
+  }
+
+  if policy == :latest_marks {
+    twins_have_the_same_standing(lineage, marks, other, other_marks, twins, at)
   }
 }
 
@@ -188,6 +207,8 @@ pub proof fn every_problem_has_an_origin(
     every_problem_has_an_origin(lineage, marks, policy, track, parent)
     origin_passes_on(lineage, marks, parent)
   }
+
+  status_comes_from_parents(lineage, track.marks, track.verdicts, at)
 }
 
 // Whether an edition or one of its ancestors is marked as having the problem.

@@ -1,6 +1,8 @@
 // How a notice's marks spread down a lineage. A workaround's marks spread in the same way.
+part proofs/rules
+
 import ./lineage { Lineage, Position }
-import ./standing { Standing, standing_at, survey }
+import ./standing { Standing, kinds_come_by_parents, standing_at, survey }
 
 // What happened to a problem at the edition that's named.
 pub type Mark =

@@ -1,7 +1,10 @@
 // Which marks stand at an edition, because no later mark in its ancestry has superseded them.
 part proofs/standing
 
-import ./lineage { Lineage, Position, descent_comes_by_children }
+import ./lineage {
+  Lineage, Position, are_twins, twins_have_the_same_ancestors, descent_comes_by_children,
+  descent_is_transitive,
+}
 import ./rules { Mark }
 
 // The kinds of mark that stand at an edition.

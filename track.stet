@@ -9,7 +9,10 @@ import ./lineage { Lineage, Position, descent_passes_up, descent_starts_at_a_chi
 import ./origin
 import ./packed { Packed }
 import ./refusal { Fault }
-import ./rules { Mark, Policy, Verdict, follows_rules, spread }
+import ./rules {
+  Mark, Policy, Verdict, follows_rules, some_parent_is_alike, spread, status_comes_from_parents,
+  verdict_shows_what_stands,
+}
 import ./standing { standing_marks, stands }
 
 pub type Track {
@@ -144,6 +147,7 @@ pub fn Track.deciding_path(self, lineage: Lineage, end: Position) -> List<Positi
   proved require end < @verdicts.size
   proved require any policy: Policy { follows_rules(lineage, @marks, policy, @verdicts) }
   claim @is_deciding_path(lineage, result, end)
+  claim every at in result { at <= end }
   claim terminates
 
   verdict = @verdict(end)
@@ -157,21 +161,37 @@ fn Track.standing_path(self, lineage: Lineage, end: Position) -> List<Position> 
   proved require end < @verdicts.size and @verdicts[end].status != :absent
   proved require follows_rules(lineage, @marks, :latest_marks, @verdicts)
   claim @is_standing_path(lineage, result, end)
+  claim never panics
 
   status = @verdict(end).status
   starts = standing_marks(lineage, @marks, end).filter(at => @verdict(at).status == status)
   leads_back = descent.at_or_below(lineage, starts)
+  prove every start: Position { starts.has(start) == @may_start(lineage, start, end) }
+  prove every other, leads in leads_back { leads == @leads_back(lineage, other, end) }
+  prove @leads_back(lineage, end, end) by {
+    verdict_shows_what_stands(lineage, @marks, @verdicts, end)
+  }
+
   var path: List<Position> = [end], at = end
   while not @marks.has(at) {
+    invariant at <= end and path.size > 0 and path[0] == end and path[path.size - 1] == at
+    invariant lineage.is_at_or_below(end, at) and @leads_back(lineage, at, end)
+    invariant every step in path { step <= end }
+    invariant every step in 1..path.size { @is_step_back(lineage, path[step - 1], path[step], end) }
     decreases at
 
+    proof @way_back_is_open(lineage, at, end)
+    spec child = at
     parents = lineage.parents[at]
     at = parents.first_where(parent => leads_back[parent] and @verdict(parent).status == status)
       else parents.first_where(parent => leads_back[parent])
       else panic("a mark that stands is reached through a parent")
+    prove @is_step_back(lineage, child, at, end)
+    proof descent_passes_up(lineage, end, child, at)
     path.push(at)
   }
 
+  proof @way_back_is_open(lineage, at, end)
   path.reversed()
 }
 
@@ -181,10 +201,12 @@ fn Track.inherited_path(self, lineage: Lineage, end: Position) -> List<Position>
   proved require end < @verdicts.size and not @goes_by_standing(end)
   proved require any policy: Policy { follows_rules(lineage, @marks, policy, @verdicts) }
   claim @is_inherited_path(lineage, result, end)
+  claim never panics
 
   var path: List<Position> = [end], at = end
   while not @marks.has(at) and not lineage.parents[at].is_empty() {
     invariant at <= end and path.size > 0 and path[0] == end and path[path.size - 1] == at
+    invariant @verdicts[at].by_latest_marks == @verdicts[end].by_latest_marks
     invariant every step in path {
       step <= end and @verdicts[step].status == @verdicts[end].status
     }
@@ -197,6 +219,7 @@ fn Track.inherited_path(self, lineage: Lineage, end: Position) -> List<Position>
 
     decreases at
 
+    proof some_parent_is_alike(lineage, @marks, @verdicts, at)
     status = @verdict(at).status
     at = lineage.parents[at].first_where(parent => @verdict(parent).status == status)
       else panic("an edition with no mark has the status of one of its parents")
@@ -210,6 +233,7 @@ fn Track.inherited_path(self, lineage: Lineage, end: Position) -> List<Position>
 pub fn Track.contesting_fixes(self, lineage: Lineage, end: Position) -> List<Position> {
   proved require end < @verdicts.size and @verdicts.size == lineage.parents.size
   claim @are_contesting_fixes(lineage, result, end)
+  claim every at in result { at <= end }
 
   if not @verdict(end).contested { return [] }
   standing_marks(lineage, @marks, end).filter(at => @marks.get(at) is some(:fixed(_)))
@@ -257,15 +281,28 @@ spec fn Track.is_standing_path(self, lineage: Lineage, path: [Position], end: Po
     and path[path.size - 1] == end
     and (every at in path { at <= end })
     and @may_start(lineage, path[0], end)
-    and every step in 1..path.size {
-      lineage.parents[path[step]].has(path[step - 1])
-        and not @marks.has(path[step])
-        and @way_back(lineage, path[step], end) == path[step - 1]
-    }
+    and every step in 1..path.size { @is_step_back(lineage, path[step], path[step - 1], end) }
+}
+
+spec fn Track.is_step_back(
+  self,
+  lineage: Lineage,
+  at: Position,
+  parent: Position,
+  end: Position,
+) -> Bool {
+  at < lineage.parents.size
+    and lineage.parents[at].has(parent)
+    and not @marks.has(at)
+    and @way_back(lineage, at, end) == parent
 }
 
 spec fn Track.may_start(self, lineage: Lineage, start: Position, end: Position) -> Bool {
-  stands(lineage, @marks, start, end) and @verdicts[start].status == @verdicts[end].status
+  stands(lineage, @marks, start, end) and @are_alike(start, end)
+}
+
+spec fn Track.are_alike(self, at: Position, end: Position) -> Bool {
+  at < @verdicts.size and end < @verdicts.size and @verdicts[at].status == @verdicts[end].status
 }
 
 spec fn Track.leads_back(self, lineage: Lineage, at: Position, end: Position) -> Bool {
@@ -277,10 +314,8 @@ spec fn Track.leads_back(self, lineage: Lineage, at: Position, end: Position) ->
 // Of the parents that lead back to such a mark, the first with the end's status, or else the first.
 spec fn Track.way_back(self, lineage: Lineage, at: Position, end: Position) -> Position? {
   parents = lineage.parents[at]
-  parents.first_where(
-    parent => @leads_back(lineage, parent, end)
-      and @verdicts[parent].status == @verdicts[end].status
-  ) else parents.first_where(parent => @leads_back(lineage, parent, end))
+  parents.first_where(parent => @leads_back(lineage, parent, end) and @are_alike(parent, end))
+    else parents.first_where(parent => @leads_back(lineage, parent, end))
 }
 
 // The path starts at a mark, or at an edition with no parents. From there it goes from parent to

@@ -108,3 +108,51 @@ pub proof fn descent_comes_by_children(lineage: Lineage, below: Int, at: Positio
     descent_passes_up(lineage, below, child, at)
   }
 }
+
+pub proof fn descent_is_transitive(lineage: Lineage, below: Int, middle: Int, above: Int) {
+  require lineage.is_at_or_below(middle, above)
+  claim if lineage.is_at_or_below(below, middle) { lineage.is_at_or_below(below, above) }
+  decreases below
+
+  if not lineage.is_at_or_below(below, middle) { return }
+  prove every parent in lineage.parents[below] {
+    if lineage.is_at_or_below(parent, middle) { lineage.is_at_or_below(parent, above) }
+  } by {
+    descent_is_transitive(lineage, parent, middle, above)
+  }
+}
+
+// Whether each edition has a twin of its own in the other lineage, whose parents are its parents'
+// twins.
+pub spec fn are_twins(lineage: Lineage, other: Lineage, twins: [Position]) -> Bool {
+  twins.size == lineage.parents.size and every own, twin in twins {
+    twin < other.parents.size
+      and other.parents[twin] == lineage.parents[own].map(parent => twins[parent])
+      and every earlier in 0..own { twins[earlier] != twin }
+  }
+}
+
+pub proof fn twins_have_the_same_ancestors(
+  lineage: Lineage,
+  other: Lineage,
+  twins: [Position],
+  at: Position,
+  above: Position,
+) {
+  require are_twins(lineage, other, twins) and at < twins.size
+  claim other.is_at_or_below(twins[at], above)
+    == any own, twin in twins { twin == above and lineage.is_at_or_below(at, own) }
+  decreases at
+
+  prove every parent in lineage.parents[at] {
+    other.is_at_or_below(twins[parent], above)
+      == any own, twin in twins { twin == above and lineage.is_at_or_below(parent, own) }
+  } by {
+    twins_have_the_same_ancestors(lineage, other, twins, parent, above)
+  }
+
+  prove other.is_at_or_below(twins[at], above)
+    == (twins[at] == above
+      or any parent in lineage.parents[at] { other.is_at_or_below(twins[parent], above) })
+  prove lineage.is_at_or_below(at, at)
+}

@@ -35,6 +35,133 @@ proof fn standing_comes_by_parents(
   superseding_comes_by_parents(lineage, marks, marked, at)
 }
 
+// Each mark in an edition's ancestry stands, or gave way to one that does.
+pub proof fn some_successor_stands(
+  lineage: Lineage,
+  marks: Map<Position, Mark>,
+  marked: Position,
+  at: Position,
+) {
+  require marks.has(marked) and lineage.is_at_or_below(at, marked)
+  claim any latest, _ in marks {
+    stands(lineage, marks, latest, at) and lineage.is_at_or_below(latest, marked)
+  }
+
+  decreases at - marked
+
+  prove lineage.is_at_or_below(marked, marked)
+  prove every later, _ in marks {
+    if later != marked
+        and lineage.is_at_or_below(later, marked)
+        and lineage.is_at_or_below(at, later) {
+      any latest, _ in marks {
+        stands(lineage, marks, latest, at) and lineage.is_at_or_below(latest, marked)
+      }
+    }
+  } by {
+    some_successor_stands(lineage, marks, later, at)
+    prove every latest, _ in marks {
+      if lineage.is_at_or_below(latest, later) { lineage.is_at_or_below(latest, marked) }
+    } by {
+      descent_is_transitive(lineage, latest, later, marked)
+    }
+  }
+}
+
+pub proof fn kinds_come_by_parents(lineage: Lineage, marks: Map<Position, Mark>, at: Position) {
+  require at < lineage.parents.size
+
+  spec own = standing_at(lineage, marks, at)
+  spec parents = lineage.parents[at]
+
+  claim if marks.get(at) is some(mark) {
+    own.has_fix == (mark is :fixed(_)) and own.has_problem != own.has_fix
+  }
+
+  claim if not marks.has(at) and own.has_problem {
+    any parent in parents { standing_at(lineage, marks, parent).has_problem }
+  }
+
+  claim if not marks.has(at) and own.has_fix {
+    any parent in parents { standing_at(lineage, marks, parent).has_fix }
+  }
+
+  claim if not own.has_problem and not own.has_fix {
+    every parent in parents { standing_at(lineage, marks, parent) == own }
+  }
+
+  prove every marked, _ in marks {
+    if marks.has(at) {
+      stands(lineage, marks, marked, at) == (marked == at)
+    } else {
+      not stands(lineage, marks, marked, at)
+        or any parent in parents { stands(lineage, marks, marked, parent) }
+    }
+  } by {
+    standing_comes_by_parents(lineage, marks, marked, at)
+  }
+
+  prove every marked, _ in marks {
+    if lineage.is_at_or_below(at, marked) { own.has_problem or own.has_fix }
+  } by {
+    some_successor_stands(lineage, marks, marked, at)
+  }
+}
+
+pub proof fn only_ancestors_marks_count(
+  lineage: Lineage,
+  marks: Map<Position, Mark>,
+  new_marks: Map<Position, Mark>,
+  at: Position,
+) {
+  require every above: Position {
+    not lineage.is_at_or_below(at, above) or marks.get(above) == new_marks.get(above)
+  }
+
+  claim standing_at(lineage, marks, at) == standing_at(lineage, new_marks, at)
+
+  prove every marked: Position {
+    stands(lineage, marks, marked, at) == stands(lineage, new_marks, marked, at)
+  }
+}
+
+pub proof fn twins_have_the_same_standing(
+  lineage: Lineage,
+  marks: Map<Position, Mark>,
+  other: Lineage,
+  other_marks: Map<Position, Mark>,
+  twins: [Position],
+  at: Position,
+) {
+  require are_twins(lineage, other, twins) and at < twins.size
+  require every own, twin in twins {
+    marks.has(own) == other_marks.has(twin)
+      and (marks.get(own) is some(:fixed(_))) == (other_marks.get(twin) is some(:fixed(_)))
+  }
+
+  claim standing_at(lineage, marks, at) == standing_at(other, other_marks, twins[at])
+
+  prove every below in 0..twins.size, above in 0..twins.size {
+    lineage.is_at_or_below(below, above) == other.is_at_or_below(twins[below], twins[above])
+  } by {
+    twins_have_the_same_ancestors(lineage, other, twins, below, twins[above])
+  }
+
+  prove every above, _ in other_marks {
+    if other.is_at_or_below(twins[at], above) { twins.has(above) }
+  } by {
+    twins_have_the_same_ancestors(lineage, other, twins, at, above)
+  }
+
+  prove every own, twin in twins {
+    is_superseded(lineage, marks, own, at) == is_superseded(other, other_marks, twin, twins[at])
+  }
+
+  prove every own, twin in twins {
+    stands(lineage, marks, own, at) == stands(other, other_marks, twin, twins[at])
+  }
+}
+
 spec fn is_batch(lineage: Lineage, marks: Map<Position, Mark>, batch: [Position]) -> Bool {
   1 <= batch.size <= batch_size
     and (every at in batch { at < lineage.parents.size and marks.has(at) })

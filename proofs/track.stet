@@ -27,6 +27,7 @@ pub proof fn every_mark_leaves_a_trace(
   }
 
   marks_above_come_by_parents(lineage, marks, track.marks, at)
+  status_comes_from_parents(lineage, track.marks, track.verdicts, at)
 }
 
 proof fn marks_above_come_by_parents(
@@ -87,5 +88,16 @@ proof fn introductions_come_by_children(lineage: Lineage, marks: [Mark]) {
     }
   } by {
     descent_passes_up(lineage, below, child, parent)
+  }
+}
+
+// On the way back to a mark that stands there's no other mark, and always a parent to go on by.
+proof fn Track.way_back_is_open(self, lineage: Lineage, at: Position, end: Position) {
+  require end < @verdicts.size and @verdicts.size == lineage.parents.size
+  require lineage.is_at_or_below(end, at) and @leads_back(lineage, at, end)
+  claim if @marks.has(at) {
+    @may_start(lineage, at, end)
+  } else {
+    any parent in lineage.parents[at] { @leads_back(lineage, parent, end) }
   }
 }
