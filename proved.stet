@@ -4,8 +4,12 @@ import ./descent { are_fewest_steps }
 import ./faults { are_sound, has_origin, is_introduced_below, is_true_of }
 import ./lineage { Lineage, Position }
 import ./origin { origin_passes_on }
-import ./rules { Mark, Policy, Verdict, follows_rules, status_comes_from_parents }
-import ./standing { only_ancestors_marks_count, twins_have_the_same_standing }
+import ./rules {
+  Mark, Policy, Verdict, follows_rules, status_comes_from_parents, verdict_shows_what_stands,
+}
+import ./standing {
+  only_ancestors_marks_count, some_successor_stands, standing_at, twins_have_the_same_standing,
+}
 import ./track { Track, every_mark_leaves_a_trace, introductions_are_below_parents }
 
 // Adding, changing or removing a mark, such as a fix, changes nothing outside its descendants.
@@ -246,6 +250,51 @@ pub proof fn nothing_is_fixed_before_it_began(
 
   every_mark_leaves_a_trace(lineage, marks, track, at)
   prove not is_true_of(:fixed_before_introduced(lineage.names[at]), lineage, marks)
+}
+
+// Under `latest_marks` the standing marks say it all, even at an edition with a mark of its own.
+pub proof fn the_standing_marks_decide(
+  lineage: Lineage,
+  marks: Map<Position, Mark>,
+  verdicts: [Verdict],
+  at: Position,
+) {
+  require follows_rules(lineage, marks, :latest_marks, verdicts) and at < verdicts.size
+
+  spec standing = standing_at(lineage, marks, at)
+
+  claim (verdicts[at].status == :applies) == standing.has_problem
+  claim (verdicts[at].status == :fixed) == (standing.has_fix and not standing.has_problem)
+  claim verdicts[at].contested == (standing.has_problem and standing.has_fix)
+
+  verdict_shows_what_stands(lineage, marks, verdicts, at)
+}
+
+// Under `latest_marks`, no merge loses a problem that nobody has fixed since. Nor does one overrule
+// a fix that nobody has undone, without asking a person to look.
+pub proof fn no_merge_loses_a_mark(
+  lineage: Lineage,
+  marks: Map<Position, Mark>,
+  verdicts: [Verdict],
+  marked: Position,
+  at: Position,
+) {
+  require follows_rules(lineage, marks, :latest_marks, verdicts) and at < verdicts.size
+  require marks.has(marked) and lineage.is_at_or_below(at, marked)
+  require every between, mark in marks {
+    if lineage.is_at_or_below(between, marked) and lineage.is_at_or_below(at, between) {
+      (mark is :fixed(_)) == (marks[marked] is :fixed(_))
+    }
+  }
+
+  claim if marks[marked] is :fixed(_) {
+    verdicts[at].status == :fixed or verdicts[at].is_flagged()
+  } else {
+    verdicts[at].status == :applies
+  }
+
+  some_successor_stands(lineage, marks, marked, at)
+  the_standing_marks_decide(lineage, marks, verdicts, at)
 }
 
 // Whether a line of descent of exactly this many steps leads from start down to an edition.
