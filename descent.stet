@@ -10,11 +10,7 @@ pub fn at_or_below(lineage: Lineage, starts: [Position]) -> List<Bool> {
   }
 
   var is_below = List.filled(lineage.parents.size, false)
-  for done, start in starts {
-    invariant every at, is_start in is_below { is_start == starts[..done].has(at) }
-
-    is_below[start] = true
-  }
+  for start in starts { is_below[start] = true }
 
   for at, parents in lineage.parents {
     invariant every other in at..is_below.size { is_below[other] == starts.has(other) }

@@ -110,9 +110,7 @@ pub fn Catalog.new(editions: [Edition], notices: [Notice], policy: Policy) -> Ca
 
   ancestry = Lineage(editions)
   var entries = Map<Text, Entry>()
-  for done, notice in notices {
-    invariant entries.keys() == notices[..done].map(earlier => earlier.id)
-
+  for notice in notices {
     if entries.has(notice.id) { fail :duplicate_notice(notice.id) }
     entries[notice.id] = Entry(ancestry, notice, policy)
   }

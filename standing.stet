@@ -2,8 +2,8 @@
 part proofs/standing
 
 import ./lineage {
-  Lineage, Position, are_twins, twins_have_the_same_ancestors, descent_comes_by_children,
-  descent_is_transitive,
+  Lineage, Position, are_twins, descent_comes_by_children, descent_is_transitive,
+  twins_have_the_same_ancestors,
 }
 import ./rules { Mark }
 
@@ -64,12 +64,13 @@ fn follow(
   start = batch[0]
   var passed = List<Fates>(), at = start, last = batch[batch.size - 1], met = 0
   while at <= last {
-    invariant found.size == lineage.parents.size
     invariant at == start + passed.size
       and at <= last + 1
       and batch[batch.size - 1] <= last < found.size
     invariant 0 <= met <= batch.size
       and every index, marked in batch { (index < met) == (marked < at) }
+
+    // This is what the bits mean.
     invariant every other in start..at {
       passed[other - start].are_for(lineage, marks, batch, other)
     }
@@ -85,18 +86,13 @@ fn follow(
     var fates = inherit(lineage.parents[at], passed, start)
     proof fates_are_inherited(lineage, marks, batch, passed, at, fates)
     if is_marked[at] {
-      spec inherited = fates
       fates = Fates { superseded: fates.superseded | fates.standing }
       if met < batch.size and batch[met] == at {
-        proof set_bit_if(0, met, true)
         fates.standing = u64(1) << met
         met += 1
       }
-
-      proof a_mark_supersedes_all_above(lineage, marks, batch, at, inherited, fates)
     }
 
-    prove fates.are_for(lineage, marks, batch, at)
     proof bits_tell_what_stands(lineage, marks, batch, at, fates, fixes)
     if (fates.standing & ~fixes) != 0 { found[at].has_problem = true }
     if (fates.standing & fixes) != 0 { found[at].has_fix = true }
@@ -119,9 +115,6 @@ fn fix_bits(marks: Map<Position, Mark>, batch: [Position]) -> u64 {
 
   var bits: u64 = 0
   for index, at in batch {
-    invariant are_fix_bits(marks, batch[..index], bits)
-
-    proof set_bit_if(bits, index, true)
     if marks.get(at) is some(:fixed(_)) { bits |= u64(1) << index }
   }
 
@@ -135,18 +128,13 @@ fn inherit(parents: [Position], passed: [Fates], start: Position) -> Fates {
   claim result.are_from(parents, passed, start)
 
   var standing: u64 = 0, superseded: u64 = 0
-  for done, parent in parents {
-    invariant Fates { standing, superseded }.are_union(parents[..done], passed, start)
-
+  for parent in parents {
     if parent < start { continue }
     above = passed[parent - start]
-    proof bits_combine(standing, above.standing)
-    proof bits_combine(superseded, above.superseded)
     standing |= above.standing
     superseded |= above.superseded
   }
 
-  proof bits_combine(standing, superseded)
   Fates { standing: standing & ~superseded, superseded }
 }
 
@@ -165,7 +153,6 @@ pub fn standing_marks(
   var is_behind_a_mark = List.filled(lineage.parents.size, false)
   var found = List<Position>()
   for at in reverse 0..end + 1 {
-    invariant is_above.size == lineage.parents.size and is_behind_a_mark.size == is_above.size
     invariant every other in at..is_above.size {
       is_above[other] == lineage.is_at_or_below(end, other)
         and is_behind_a_mark[other] == is_superseded(lineage, marks, other, end)

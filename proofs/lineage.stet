@@ -150,9 +150,4 @@ pub proof fn twins_have_the_same_ancestors(
   } by {
     twins_have_the_same_ancestors(lineage, other, twins, parent, above)
   }
-
-  prove other.is_at_or_below(twins[at], above)
-    == (twins[at] == above
-      or any parent in lineage.parents[at] { other.is_at_or_below(twins[parent], above) })
-  prove lineage.is_at_or_below(at, at)
 }

@@ -24,7 +24,6 @@ pub proof fn status_comes_from_parents(
   decreases at
 
   if marks.has(at) or not verdicts[at].by_latest_marks { return }
-  prove follows_rules(lineage, marks, :latest_marks, verdicts)
   prove every parent in lineage.parents[at] {
     shows(verdicts[parent], standing_at(lineage, marks, parent))
       and (verdicts[parent].depends_on_policy or not verdicts[parent].contested)
@@ -49,7 +48,6 @@ pub proof fn some_parent_is_alike(
   claim any parent in lineage.parents[at] { verdicts[parent].status == verdicts[at].status }
 
   if not verdicts[at].by_latest_marks { return }
-  prove follows_rules(lineage, marks, :latest_marks, verdicts)
   prove every parent in lineage.parents[at] {
     shows(verdicts[parent], standing_at(lineage, marks, parent))
   } by {

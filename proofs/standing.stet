@@ -2,22 +2,6 @@
 // it.
 part of standing
 
-// A mark is superseded if it is for a parent, or if it comes down to an edition with its own mark.
-proof fn superseding_comes_by_parents(
-  lineage: Lineage,
-  marks: Map<Position, Mark>,
-  marked: Position,
-  at: Position,
-) {
-  require at < lineage.parents.size
-  claim is_superseded(lineage, marks, marked, at) == any parent in lineage.parents[at] {
-    is_superseded(lineage, marks, marked, parent)
-      or (marks.has(at) and lineage.is_at_or_below(parent, marked))
-  }
-
-  prove lineage.is_at_or_below(at, at)
-}
-
 proof fn standing_comes_by_parents(
   lineage: Lineage,
   marks: Map<Position, Mark>,
@@ -31,8 +15,6 @@ proof fn standing_comes_by_parents(
       == (not is_superseded(lineage, marks, marked, at)
         and any parent in lineage.parents[at] { stands(lineage, marks, marked, parent) })
   }
-
-  superseding_comes_by_parents(lineage, marks, marked, at)
 }
 
 // Each mark in an edition's ancestry stands, or gave way to one that does.
@@ -49,7 +31,6 @@ pub proof fn some_successor_stands(
 
   decreases at - marked
 
-  prove lineage.is_at_or_below(marked, marked)
   prove every later, _ in marks {
     if later != marked
         and lineage.is_at_or_below(later, marked)
@@ -97,8 +78,6 @@ pub proof fn kinds_come_by_parents(lineage: Lineage, marks: Map<Position, Mark>,
       not stands(lineage, marks, marked, at)
         or any parent in parents { stands(lineage, marks, marked, parent) }
     }
-  } by {
-    standing_comes_by_parents(lineage, marks, marked, at)
   }
 
   prove every marked, _ in marks {
@@ -149,12 +128,6 @@ pub proof fn twins_have_the_same_standing(
 
   prove every above, _ in other_marks {
     if other.is_at_or_below(twins[at], above) { twins.has(above) }
-  } by {
-    twins_have_the_same_ancestors(lineage, other, twins, at, above)
-  }
-
-  prove every own, twin in twins {
-    is_superseded(lineage, marks, own, at) == is_superseded(other, other_marks, twin, twins[at])
   }
 
   prove every own, twin in twins {
@@ -209,31 +182,6 @@ spec fn Standing.plus(
   }
 }
 
-proof fn bits_combine(a: u64, b: u64) {
-  claim every index in 0..64 {
-    has_bit(a | b, index) == (has_bit(a, index) or has_bit(b, index))
-  }
-
-  claim every index in 0..64 {
-    has_bit(a & b, index) == (has_bit(a, index) and has_bit(b, index))
-  }
-
-  claim every index in 0..64 {
-    has_bit(a & ~b, index) == (has_bit(a, index) and not has_bit(b, index))
-  }
-}
-
-proof fn only_zero_has_no_bits(bits: u64) {
-  claim (bits != 0) == any index in 0..64 { has_bit(bits, index) }
-}
-
-spec fn Fates.are_union(self, parents: [Position], passed: [Fates], start: Position) -> Bool {
-  every index in 0..64 {
-    has_bit(@standing, index) == stands_for_some(parents, passed, start, index)
-      and has_bit(@superseded, index) == is_superseded_for_some(parents, passed, start, index)
-  }
-}
-
 spec fn Fates.are_from(self, parents: [Position], passed: [Fates], start: Position) -> Bool {
   every index in 0..64 {
     has_bit(@standing, index)
@@ -277,7 +225,6 @@ proof fn only_an_ancestor_is_superseded(
   claim if is_superseded(lineage, marks, marked, at) { lineage.is_at_or_below(at, marked) }
   decreases at
 
-  superseding_comes_by_parents(lineage, marks, marked, at)
   prove every parent in lineage.parents[at] {
     if is_superseded(lineage, marks, marked, parent) { lineage.is_at_or_below(parent, marked) }
   } by {
@@ -307,12 +254,6 @@ proof fn parents_bits_are_right(
   claim is_superseded_for_some(lineage.parents[at], passed, batch[0], index)
     == (index < batch.size
       and any parent in lineage.parents[at] { is_superseded(lineage, marks, batch[index], parent) })
-
-  prove every parent in lineage.parents[at] {
-    if parent >= batch[0] {
-      passed[parent - batch[0]].are_for(lineage, marks, batch, parent)
-    }
-  }
 }
 
 proof fn fates_are_inherited(
@@ -338,7 +279,6 @@ proof fn fates_are_inherited(
     (has_bit(fates.standing, index) or has_bit(fates.superseded, index))
       == (index < batch.size and batch[index] != at and lineage.is_at_or_below(at, batch[index]))
   } by {
-    parents_bits_are_right(lineage, marks, batch, passed, at, index)
     prove every parent in lineage.parents[at] {
       if index < batch.size and is_superseded(lineage, marks, batch[index], parent) {
         lineage.is_at_or_below(parent, batch[index])
@@ -356,40 +296,6 @@ proof fn fates_are_inherited(
         == (index < batch.size and is_superseded(lineage, marks, batch[index], at))
   } by {
     parents_bits_are_right(lineage, marks, batch, passed, at, index)
-    if index < batch.size {
-      superseding_comes_by_parents(lineage, marks, batch[index], at)
-      standing_comes_by_parents(lineage, marks, batch[index], at)
-    }
-  }
-}
-
-proof fn a_mark_supersedes_all_above(
-  lineage: Lineage,
-  marks: Map<Position, Mark>,
-  batch: [Position],
-  at: Position,
-  inherited: Fates,
-  fates: Fates,
-) {
-  require at < lineage.parents.size
-    and marks.has(at)
-    and inherited.are_all_above(lineage, batch, at)
-  require fates.superseded == (inherited.superseded | inherited.standing)
-  require every index in 0..64 {
-    has_bit(fates.standing, index) == (index < batch.size and batch[index] == at)
-  }
-
-  claim fates.are_for(lineage, marks, batch, at)
-
-  bits_combine(inherited.superseded, inherited.standing)
-  prove every marked in batch {
-    stands(lineage, marks, marked, at) == (marked == at)
-      and is_superseded(lineage, marks, marked, at)
-        == (marked != at and lineage.is_at_or_below(at, marked))
-  } by {
-    standing_comes_by_parents(lineage, marks, marked, at)
-    only_an_ancestor_is_superseded(lineage, marks, marked, at)
-    prove lineage.is_at_or_below(at, at)
   }
 }
 
@@ -412,11 +318,6 @@ proof fn bits_tell_what_stands(
   claim ((fates.standing & ~fixes) != 0) == any marked in batch {
     marks.get(marked) is not some(:fixed(_)) and stands(lineage, marks, marked, at)
   }
-
-  bits_combine(fates.standing, fixes)
-  only_zero_has_no_bits(fates.standing)
-  only_zero_has_no_bits(fates.standing & fixes)
-  only_zero_has_no_bits(fates.standing & ~fixes)
 }
 
 // Whether the children of the editions where a mark stands, before `done`, go no further than
@@ -475,8 +376,6 @@ proof fn superseding_comes_by_children(
   prove every later, _ in marks {
     (later != at and lineage.is_at_or_below(later, at))
       == any child in lineage.children[at] { lineage.is_at_or_below(later, child) }
-  } by {
-    descent_comes_by_children(lineage, later, at)
   }
 
   prove every child in lineage.children[at] { lineage.is_at_or_below(child, child) }
