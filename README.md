@@ -54,7 +54,7 @@ demo/main.stet is a longer example.
 | `Catalog(editions, notices, policy)` | A catalog. Editions and marks may come in any order. |
 | `report(edition)` | The notices that affect it, each with its workarounds, and its flags. |
 | `verdict(edition, notice)` | `:applies`, `:fixed` or `:absent`, and whether it's flagged. |
-| `explain(edition, notice)` | The verdict, the mark that decided it, and the path from that mark. |
+| `explain(edition, notice)` | The verdict, the mark that decided it, the path from that mark, and any fixes that contest it. |
 | `explain_workaround(edition, notice, workaround)` | The same for a workaround. It says `:applies` exactly where `report` offers it. |
 | `nearest_free(edition, notices)` | The descendants free of all those notices that are the fewest steps away, with all ties. |
 | `editions()` | The editions' names, parents first. |
@@ -76,7 +76,8 @@ above it, and the editions that have the problem may then be called fixed, with 
 
 ## Marks, policies and flags
 
-An edition's own mark decides it. Without one, it inherits from its parents.
+An edition's own mark decides it. Without one, it inherits from its parents, or under
+`:latest_marks` from the marks on its ancestors.
 
 | Mark | Meaning |
 |-|-|
@@ -96,20 +97,67 @@ goes by those marks. Everywhere else, and for a workaround with no marks, it giv
 | `:all_parents` | It doesn't apply, even if nobody fixed it. |
 | `:first_parent` | The edition is like the first parent that it lists. |
 | `:fix_wins` | It applies unless a parent has it fixed, even by a fix older than a reintroduction on the other side. |
+| `:latest_marks` | It applies if a mark of the problem hasn't been superseded by a later mark. See below. |
 
 Such an edition's verdict has `parents_disagree`. Wherever another policy would change whether the
 notice applies, at that edition or below it, the verdict has `depends_on_policy`. A report's `flags`
-lists both kinds, including the notices that the policy cleared.
+lists the verdicts for which `is_flagged()` is true, including the notices that the policy cleared.
+Under the first four policies, that's both kinds.
+
+### `:latest_marks`
+
+Choose this for a history with ordinary merges, which keep both sides' changes, as a three-way merge
+does. The other policies can't see that one parent's mark is older than the other's. **It assumes
+that every merge is like that, so a merge that dropped a fix needs a `reintroduced` mark.** Without
+one, the editions below it are called fixed, with no flag.
+
+Of the marks on an edition and its ancestors, one is *superseded* if another of them, of any kind,
+is on a descendant of its edition. The rest *stand*. A carry-over is a mark on its target, and its
+source plays no part.
+
+| What stands | Verdict |
+|-|-|
+| Only marks of the problem: `introduced`, `reintroduced` or `carried_over` | `:applies` |
+| A mark of the problem, and a fix | `:applies`, and `contested` |
+| Only fixes | `:fixed` |
+| Nothing | `:absent` |
+
+That holds even where the parents agree, so a merge is fixed if each parent brings the fix that the
+other lacks. A workaround's marks follow the same rules, so a contested one is offered, with a flag.
+
+A verdict is flagged exactly when its parents disagree or it's `contested`, which the history can't
+settle. `depends_on_policy` keeps its meaning, but doesn't call for a look. The verdict's field
+`by_latest_marks` tells `is_flagged()` so, and is true of every verdict under this policy.
+
+The deciding path starts at a standing mark that has the edition's status, so the path of a fix may
+pass editions where the notice still applied. A contested explanation lists the editions of all the
+standing fixes in `standing_fixes`, and prints as in
+`reintroduced at q -> m (parents disagree); but fixed at s, p`.
 
 ## Size
 
-A catalog works out all its verdicts when it's built, and keeps about 3 bytes for each pair of an
+A catalog works out all its verdicts when it's built, and keeps about a byte for each pair of an
 edition and a notice (or a workaround that has marks). In bench/main.stet, 100,000 editions and
-1,000 notices took 1.1 s and 340 MB to build. A report then took under 1 ms, and `nearest_free` for
-all the notices took 50 ms. That call goes through the whole lineage, however near the answer is,
+1,000 notices took 0.8 s and 140 MB to build. A report then took under 1 ms, and `nearest_free` for
+all the notices took 25 ms. That call goes through the whole lineage, however near the answer is,
 which took 1 ms for one notice. Checking carry-overs may search the lineage once for each list of
 marks that has any. When every notice needed a full search, the build took 2 s. A list with a fix
 that has no mark above it takes one more pass, which adds little.
+
+Under `:latest_marks` a catalog is the same size, and that benchmark took 1.4 s to build. A trunk
+of 50,000 merges with 1,000 notices took 1.2 s (test/merges.stet), and a chain of a million editions
+with 200,000 marks took 0.5 s (test/million.stet). An explanation goes through the whole lineage,
+however short its path is, which took 4 ms for 100,000 editions.
+
+**It's slow where one list has very many marks that each stand for long.** For every 64 marks, it
+takes a pass from the first of them to the last edition where one stands, in the order of
+`editions()`. So at worst its time grows with the lineage's size times the number of marks.
+bench/shapes.stet times two such histories, with one notice and a mark on half of the editions:
+
+| History | 100,000 editions | A million |
+|-|-|-|
+| Each mark is on a branch of its own, and they're all merged, so none supersedes another | 0.3 s | 45 s |
+| The marks are on a trunk, and each has a side branch that's declared after the whole trunk | 0.2 s | 21 s |
 
 ## What's proved
 
@@ -128,10 +176,16 @@ building one covers the calls that don't panic. Checking and spreading a notice'
 
 **Verdicts,** on notices and on workarounds with marks
 
-- Every verdict follows from the edition's own mark, its parents' verdicts and the policy, and has
-  `parents_disagree` exactly when they do.
-- A verdict without `depends_on_policy` has the same status under every policy. One with it applies
-  under `:any_parent`, and doesn't under `:all_parents`.
+- Under the first four policies, every verdict follows from the edition's own mark, its parents'
+  verdicts and the policy, and none is contested.
+- Under `:latest_marks`, a notice applies exactly where a mark of the problem stands, and is
+  contested exactly where a fix stands too. It's fixed exactly where only fixes stand.
+- Under `:latest_marks`, a problem that's marked on an ancestor applies if there's no fix between
+  the two, on any line. A fix on an ancestor, with no mark of the problem between, leaves the edition
+  fixed or flagged.
+- A verdict has `parents_disagree` exactly when they do.
+- A verdict without `depends_on_policy` has the same status under all five policies. One with it
+  applies under `:any_parent`, and doesn't under `:all_parents`.
 - A fix, like any mark, changes no verdict outside its edition and that edition's descendants.
 - A notice applies only where a line of descent with no fix on it leads from a place where the
   problem began or was copied to. Under `:any_parent`, it applies to all such editions.
@@ -149,8 +203,14 @@ building one covers the calls that don't panic. Checking and spreading a notice'
   that apply, and exactly the flags that are due on notices and on workarounds. Each is there once,
   in the order given.
 - A deciding path, of a notice or a workaround, goes from parent to child, from the mark that it
-  names (or from an edition with no parents) to the edition, with one status all the way and past no
-  other mark. At a merge it comes through the first parent with that status.
+  names (or from an edition with no parents) to the edition, past no other mark. Under the first
+  four policies, and for an absent notice, it has one status all the way, and at a merge it comes
+  through the first parent with that status.
+- Under `:latest_marks`, wherever a mark stands, the path starts at a standing mark that has the
+  edition's status. Of a merge's parents that are at or below such a mark, it comes through the
+  first with that status, or else the first.
+- A contested explanation lists each standing fix once, in the order of `editions()`, and nothing
+  else. No other explanation lists any.
 - `explain_workaround` says that a workaround applies exactly where the report offers it. Wherever
   the notice doesn't apply, its whole answer is that of `explain`.
 - `nearest_free` returns only free descendants, at their true distance, and misses none that's as
@@ -159,7 +219,8 @@ building one covers the calls that don't panic. Checking and spreading a notice'
 **Only tested,** by examples and against a plain model: the rest of the order of `editions()`,
 that renaming editions changes no path and no order of `nearest_free`'s ties, that every policy
 gives the same refusal when several are true, that `:own_source` then comes ahead of a list's other
-faults, and the printed text. test/million.stet times a chain of a million editions.
+faults, and the printed text. The scripts in test/ time a chain of a million editions, and a
+trunk of 50,000 merges.
 
 **Checked at run time,** with a panic if one broke: that a cycle which `graph` reports is real, and
 that a lineage has at most 2^30 editions and 2^30 links to parents.
