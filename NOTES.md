@@ -1,14 +1,18 @@
 # Notes
 
 ## Open questions about the spec
-None.
+- Should a sign-off also lift the flag of an edition whose own parents disagree? The ticket on
+  sign-offs lifts every flag at or below one, but SPEC.md and rule 4 say that such an edition is
+  flagged, and the ticket neither names that rule nor has a case of it. So the rule is kept: that
+  edition stays flagged, even if the sign-off names it. Its descendants are covered as usual.
 
 ## Rules that must always hold
 1. A fix clears only the edition that it names and that edition's descendants.
 2. A fix lasts until the problem is brought back: an edition is affected only if a line of descent
    with no fix on it leads there from where the problem began.
 3. Status comes from the lineage alone, and never from how names sort.
-4. An edition with disagreeing parents follows the declared policy, and is flagged.
+4. An edition with disagreeing parents follows the declared policy, and is flagged, even where the
+   notice is signed off.
 5. The deciding path is a real line of descent, from the mark that decided to the edition.
 6. The nearest free descendants really are descendants and free, and none is nearer or left out.
 7. A workaround is offered only for an edition that its notice affects and that its own marks allow.
@@ -24,6 +28,10 @@ None.
 13. Under `latest_marks`, wherever any mark stands, the deciding path is a real line of descent from
     a standing mark that has the edition's status.
 14. A verdict that doesn't depend on the policy has the same status under all five.
+15. A sign-off changes no status, no deciding path, and nothing in which workarounds or nearest free
+    descendants are offered.
+16. A sign-off changes nothing for another notice, or outside the edition that it names and that
+    edition's descendants.
 
 ## Other rules
 - "Carried over" means that the problem was copied into an edition from another one, as by a
@@ -42,8 +50,14 @@ None.
 - Under `latest_marks`, a carry-over is a mark on its target, and its source plays no part. The
   standing marks decide even where the parents agree, so a merge of two affected parents is fixed,
   with no flag, if each brings the fix that the other lacks.
-- Under `latest_marks`, a verdict is flagged exactly when its parents disagree or it's contested.
-  `is_flagged()` and a report's flags agree on that.
+- Under `latest_marks`, a verdict is flagged exactly when its parents disagree, or it's contested
+  and not signed off. `is_flagged()` and a report's flags agree on that.
+- A sign-off reaches every descendant, by any line, even past a later mark or a later merge whose
+  parents disagree.
+- A verdict says `signed_off` only where a sign-off lifted its flag. So one that has no flag to lift
+  changes no answer.
+- A sign-off that names no edition is refused as if it were a `fixed` mark at the end of its
+  notice's marks.
 - A contested explanation gives the editions of all the standing fixes, in the order of
   `editions()`. No other explanation gives any.
 - Names and ids are compared byte for byte, and any text will do, even an empty one.
