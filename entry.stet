@@ -11,6 +11,9 @@ pub data Notice {
   summary: Text = "",
   marks: List<Mark>,
   workarounds: List<Workaround> = [],
+  // The editions where a person has checked the verdict. At those and their descendants, the notice
+  // is only flagged where an edition's own parents disagree.
+  signed_off: List<Text> = [],
 }
 
 // With no marks, a workaround applies wherever its notice does. Marks narrow that: it's
@@ -46,7 +49,10 @@ pub fn Entry.new(lineage: Lineage, notice: Notice, policy: Policy) -> Entry fail
 
   claim if fails refusal { is_true_of_notice(refusal, lineage, notice) }
 
-  track = Track(lineage, notice.marks, policy) catch fault { fail :bad_notice(notice.id, fault) }
+  track = Track(lineage, notice.marks, policy, notice.signed_off) catch fault {
+    fail :bad_notice(notice.id, fault)
+  }
+
   var own_tracks = List<Track?>(), ids = Set<Str>()
   for done, workaround in notice.workarounds {
     invariant every id in ids {
@@ -60,7 +66,7 @@ pub fn Entry.new(lineage: Lineage, notice: Notice, policy: Policy) -> Entry fail
       continue
     }
 
-    own_tracks.push(Track(lineage, workaround.marks, policy) catch fault {
+    own_tracks.push(Track(lineage, workaround.marks, policy, signed_off: []) catch fault {
       fail :bad_workaround(notice.id, workaround.id, fault)
     })
   }
@@ -189,6 +195,7 @@ pub spec fn Entry.due_flags(self, at: Position) -> [Flag] {
 }
 
 pub spec fn is_in_doubt(verdict: Verdict) -> Bool {
+  if verdict.signed_off { return verdict.parents_disagree }
   if verdict.by_latest_marks { return verdict.parents_disagree or verdict.contested }
   verdict.parents_disagree or verdict.depends_on_policy
 }

@@ -7,6 +7,7 @@ const parents_disagree: u8 = 4
 const depends_on_policy: u8 = 8
 const contested: u8 = 16
 const by_latest_marks: u8 = 32
+const signed_off: u8 = 64
 
 pub type Packed { bits: u8 }
 
@@ -19,6 +20,7 @@ pub fn Packed.new(verdict: Verdict) -> Packed {
     | bit_if(verdict.depends_on_policy, depends_on_policy)
     | bit_if(verdict.contested, contested)
     | bit_if(verdict.by_latest_marks, by_latest_marks)
+    | bit_if(verdict.signed_off, signed_off)
   Packed { bits }
 }
 
@@ -29,6 +31,7 @@ pub fn Packed.unpack(self) -> Verdict {
     depends_on_policy: @has(depends_on_policy),
     contested: @has(contested),
     by_latest_marks: @has(by_latest_marks),
+    signed_off: @has(signed_off),
   }
 }
 

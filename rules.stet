@@ -40,13 +40,17 @@ pub data Verdict {
   contested: Bool = false,
   // The policy was `latest_marks`, which `is_flagged` has to know.
   by_latest_marks: Bool = false,
+  // It would be flagged, but for a sign-off on this edition or an ancestor.
+  signed_off: Bool = false,
 }
 
 pub fn Verdict.applies(self) -> Bool { @status == :applies }
 
-// Whether a person should take a look, whichever way it came out.
+// Whether a person should take a look, whichever way it came out. An edition whose own parents
+// disagree is always flagged, even where the notice is signed off.
 pub fn Verdict.is_flagged(self) -> Bool {
-  @parents_disagree or if @by_latest_marks { @contested } else { @depends_on_policy }
+  is_unsettled = if @by_latest_marks { @contested } else { @depends_on_policy }
+  @parents_disagree or (is_unsettled and not @signed_off)
 }
 
 pub fn Mark.edition(self) -> Str {

@@ -13,6 +13,7 @@ import ./rules {
   Mark, Policy, Verdict, follows_rules, some_parent_is_alike, spread, status_comes_from_parents,
   verdict_shows_what_stands,
 }
+import ./sign_offs
 import ./standing { standing_marks, stands }
 
 pub type Track {
@@ -24,7 +25,8 @@ pub type Track {
   claim @packed.size == @verdicts.size
   claim every at, verdict in @verdicts { @packed[at].unpack() == verdict }
 
-pub fn Track.new(lineage: Lineage, marks: [Mark], policy: Policy) -> Track fails Fault {
+pub fn Track.new(lineage: Lineage, marks: [Mark], policy: Policy, signed_off: [Text]) -> Track
+    fails Fault {
   claim if succeeds { result.is_for(lineage, marks, policy) }
   claim if succeeds { are_sound(lineage, marks) }
   claim if fails fault { is_true_of(fault, lineage, marks) }
@@ -35,9 +37,11 @@ pub fn Track.new(lineage: Lineage, marks: [Mark], policy: Policy) -> Track fails
   }
 
   placed = place(lineage, marks)
+  checked = sign_offs.locate(lineage, signed_off)
   if not marks.any(mark => mark is :introduced(_)) { fail :never_introduced }
   if marks.any(mark => mark is :carried_over(_, _)) { origin.check_sources(lineage, marks) }
-  verdicts = spread(lineage, placed, policy)
+  var verdicts = spread(lineage, placed, policy)
+  sign_offs.lift_flags(lineage, checked, edit verdicts)
   packed = verdicts.map(verdict => Packed(verdict))
   track = Track { marks: placed, verdicts: proof_only(verdicts), packed }
   track.check_fixes(lineage, marks)
