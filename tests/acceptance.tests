@@ -82,6 +82,10 @@ fn refusals(editions: [Edition], notices: [Notice]) -> List<Refusal> {
     }
 
     for fault in faults(editions, notice.marks) { found.push(:bad_notice(notice.id, fault)) }
+    for name in notice.signed_off {
+      if not names.has(name) { found.push(:bad_notice(notice.id, :unknown_edition(name))) }
+    }
+
     for workaround in notice.workarounds {
       if notice.workarounds.count(other => other.id == workaround.id) > 1 {
         found.push(:duplicate_workaround(notice.id, workaround.id))
@@ -167,12 +171,13 @@ test "a sound world with a slip or two is judged rightly" (seed: u64) {
       name = names[rng.below(names.size)]
       edit edition = editions[rng.below(world.names.size)]
       edit notice = notices[rng.below(world.notices.size)]
-      match rng.below(10) {
+      match rng.below(11) {
         0 => edition.name = name
         1 => edition.parents.push(name)
         2 => edition.parents.clear()
         3 => notice.id = world.notices[0].id
         4..=6 => slip_in_marks(edit notice.marks, names, edit rng)
+        7 => notice.signed_off.push(name)
         else => if notice.workarounds.size > 0 {
           edit workaround = notice.workarounds[rng.below(notice.workarounds.size)]
           if rng.below(4) == 0 {
@@ -215,5 +220,21 @@ test "a copy that names one edition twice is refused as that, whatever else is m
       expect refusal_of(world.editions(), [Notice { id: "leak", marks }], policy)
         == :bad_notice("leak", :own_source(name))
     }
+  }
+}
+
+test "an unknown sign-off is refused as a fix there would be, whatever else is wrong" (
+  seed: u64,
+  policy: Policy,
+) {
+  world = random_world(seed)
+  var rng = random.new(~seed)
+  for notice in world.notices {
+    var marks = copy notice.marks
+    slip_in_marks(edit marks, world.names + ["typo"], edit rng)
+    signed = Notice { ..notice, marks, signed_off: notice.signed_off + ["?"] }
+    fixed = Notice { ..notice, marks: marks + [Mark.fixed("?")] }
+    expect refusal_of(world.editions(), [signed], policy)
+      == refusal_of(world.editions(), [fixed], policy)
   }
 }

@@ -1,5 +1,5 @@
 // Compares each whole answer, in its order, with the model's.
-import editions { Policy }
+import editions { Catalog, Notice, Policy }
 import ./worlds { World, random_world }
 
 test "editions are listed as they were declared, with parents moved ahead" (seed: u64) {
@@ -13,7 +13,7 @@ test "verdicts and reports match the model" (seed: u64, policy: Policy) {
   for at, name in world.names {
     expect catalog.report(name) == world.report(at, policy)
     for notice in world.notices {
-      expect catalog.verdict(name, notice.id) == world.verdict(notice.marks, at, policy)
+      expect catalog.verdict(name, notice.id) == world.notice_verdict(notice, at, policy)
     }
   }
 }
@@ -24,24 +24,28 @@ test "the deciding paths of notices and workarounds match the model" (seed: u64,
   for at, name in world.names {
     for notice in world.notices {
       explanation = catalog.explain(name, notice.id)
-      expect explanation == world.explain(notice.marks, at, policy)
+      expect explanation == world.explain_notice(notice, at, policy)
       expect (explanation.mark is none) == (explanation.verdict.status == :absent)
       for workaround in notice.workarounds {
         is_own = explanation.verdict.status == :applies and not workaround.marks.is_empty()
-        marks = if is_own { workaround.marks } else { notice.marks }
         expect catalog.explain_workaround(name, notice.id, workaround.id)
-          == world.explain(marks, at, policy)
+          == if is_own { world.explain(workaround.marks, at, policy) } else { explanation }
       }
     }
   }
+}
+
+// Returns the ids of each workaround that a report offers, and of its notice.
+fn offered_at(catalog: Catalog, name: Str) -> List<(Text, Text)> {
+  catalog.report(name).affecting
+    .flat_map(finding => finding.workarounds.map(advice => (finding.notice, advice.workaround)))
 }
 
 test "a workaround is said to apply exactly where it's offered" (seed: u64, policy: Policy) {
   world = random_world(seed)
   catalog = world.catalog(policy)
   for name in world.names {
-    offered = catalog.report(name).affecting
-      .flat_map(finding => finding.workarounds.map(advice => (finding.notice, advice.workaround)))
+    offered = offered_at(catalog, name)
     for notice in world.notices {
       for workaround in notice.workarounds {
         expect catalog.explain_workaround(name, notice.id, workaround.id).verdict.applies()
@@ -60,6 +64,24 @@ test "the nearest free descendants match the model" (seed: u64, policy: Policy) 
       chosen = choice.map(index => world.notices[index])
       expect catalog.nearest_free(name, chosen.map(notice => notice.id))
         == world.nearest_free(at, chosen, policy)
+    }
+  }
+}
+
+test "sign-offs change no status, no explanation and nothing that's offered" (
+  seed: u64,
+  policy: Policy,
+) {
+  world = random_world(seed)
+  signed = world.catalog(policy)
+  notices = world.notices.map(notice => Notice { ..notice, signed_off: [] })
+  unsigned = Catalog(world.editions(), notices, policy)
+  for name in world.names {
+    expect offered_at(signed, name) == offered_at(unsigned, name)
+    for id in notices.map(notice => notice.id) {
+      expect signed.verdict(name, id).status == unsigned.verdict(name, id).status
+      expect "{signed.explain(name, id)}" == "{unsigned.explain(name, id)}"
+      expect signed.nearest_free(name, [id]) == unsigned.nearest_free(name, [id])
     }
   }
 }

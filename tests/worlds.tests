@@ -42,6 +42,10 @@ pub fn random_world(seed: u64, is_renamed: Bool = false) -> World {
     world.notices.push(notice)
   }
 
+  for edit notice in world.notices {
+    notice.signed_off = List.filled_by([0, 0, 1, 3][rng.below(4)], _ => names[rng.below(size)])
+  }
+
   world
 }
 
@@ -173,7 +177,7 @@ fn World.disagree(self, marks: [Mark], at: Int, policy: Policy) -> Bool {
   0 < @parents[at].count(parent => @applies(marks, parent, policy)) < @parents[at].size
 }
 
-pub fn World.verdict(self, marks: [Mark], at: Int, policy: Policy) -> Verdict {
+fn World.verdict(self, marks: [Mark], at: Int, policy: Policy) -> Verdict {
   Verdict {
     status: @status(marks, at, policy),
     parents_disagree: @disagree(marks, at, policy),
@@ -187,10 +191,26 @@ pub fn World.verdict(self, marks: [Mark], at: Int, policy: Policy) -> Verdict {
   }
 }
 
+// A sign-off here or on an ancestor lifts a notice's flag, unless the edition's parents disagree.
+pub fn World.notice_verdict(self, notice: Notice, at: Int, policy: Policy) -> Verdict {
+  verdict = @verdict(notice.marks, at, policy)
+  is_reached = @order.any(other => {
+    notice.signed_off.has(@names[other]) and (other == at or @descends(at, other))
+  })
+
+  signed_off = is_reached and needs_a_look(verdict, policy) and not verdict.parents_disagree
+  Verdict { ..verdict, signed_off }
+}
+
+fn needs_a_look(verdict: Verdict, policy: Policy) -> Bool {
+  verdict.parents_disagree
+    or if policy == :latest_marks { verdict.contested } else { verdict.depends_on_policy }
+}
+
 pub fn World.report(self, at: Int, policy: Policy) -> Report {
   var affecting = List<Finding>(), flags = List<Flag>()
   for notice in @notices {
-    verdict = @verdict(notice.marks, at, policy)
+    verdict = @notice_verdict(notice, at, policy)
     flags.push(Flag { notice: notice.id, verdict })
     if verdict.status != :applies { continue }
     var workarounds = List<Advice>()
@@ -213,16 +233,12 @@ pub fn World.report(self, at: Int, policy: Policy) -> Report {
     affecting.push(Finding { notice: notice.id, summary: notice.summary, verdict, workarounds })
   }
 
-  flags.retain(flag => {
-    flag.verdict.parents_disagree
-      or if policy == :latest_marks {
-        flag.verdict.contested
-      } else {
-        flag.verdict.depends_on_policy
-      }
-  })
-
+  flags.retain(flag => needs_a_look(flag.verdict, policy) and not flag.verdict.signed_off)
   Report { affecting, flags }
+}
+
+pub fn World.explain_notice(self, notice: Notice, at: Int, policy: Policy) -> Explanation {
+  Explanation { ..@explain(notice.marks, at, policy), verdict: @notice_verdict(notice, at, policy) }
 }
 
 // An edition with no mark is explained by the first of its parents that has its status.
