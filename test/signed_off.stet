@@ -1,0 +1,47 @@
+// Signs off each of 1,000 notices in a lineage of 100,000 editions, under every policy.
+import editions { Catalog, Edition, Notice, Policy }
+
+const size = 100_000
+const notice_count = 1000
+
+// A line that starts by merging "bad" and "good", and in which every tenth edition is a merge.
+fn lineage() -> List<Edition> {
+  line = List.filled_by(size, at => {
+    var parents: List<Text> = if at == 0 { ["bad", "good"] } else { ["e{at - 1}"] }
+    if at > 0 and at % 10 == 0 { parents.push("e{at - 7}") }
+    Edition { name: "e{at}", parents }
+  })
+
+  line + [Edition { name: "bad" }, Edition { name: "good" }]
+}
+
+// Each would be flagged all down the line. Their sign-offs are spread evenly along it.
+fn notice(number: Int) -> Notice {
+  Notice {
+    id: "{number}",
+    marks: [:introduced("bad"), :fixed("good")],
+    signed_off: ["e{number * size / notice_count}"],
+  }
+}
+
+fn main() {
+  declared = lineage()
+  notices = List.filled_by(notice_count, notice)
+  for policy in Policy.all {
+    start = Clock.monotonic()
+    catalog = Catalog(declared, notices, policy)
+    halfway = catalog.report("e{size / 2 - 1}").flags
+    newest = catalog.report("e{size - 1}").flags
+    time = Clock.monotonic() - start
+    Console.print("{policy}: {halfway.size} flags halfway and {newest.size} at the end, in {time}")
+
+    if halfway.map(flag => flag.notice) != notices[notice_count / 2..].map(later => later.id) {
+      panic("just the notices that are signed off later should be flagged halfway")
+    }
+
+    if not newest.is_empty() { panic("nothing should be flagged at the end") }
+    if time > 20s {
+      panic("that took too long, even for a slow and busy machine")
+    }
+  }
+}
