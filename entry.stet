@@ -3,6 +3,7 @@ import ./faults { is_true_of }
 import ./lineage { Lineage, Position }
 import ./refusal { Refusal }
 import ./rules { Mark, Policy, Verdict }
+import ./sign_offs { follows_sign_offs, is_true_of_sign_offs }
 import ./track { Track }
 
 // The marks may come in any order, and at least one has to be `introduced`.
@@ -127,7 +128,9 @@ pub fn Entry.flags(self, at: Position) -> List<Flag> {
 // Whether a refusal's words are true of this notice.
 pub spec fn is_true_of_notice(refusal: Refusal, lineage: Lineage, notice: Notice) -> Bool {
   match refusal {
-    :bad_notice(id, fault) => id == notice.id and is_true_of(fault, lineage, notice.marks)
+    :bad_notice(id, fault) => id == notice.id
+      and (is_true_of(fault, lineage, notice.marks)
+        or is_true_of_sign_offs(fault, lineage, notice.signed_off))
     :duplicate_workaround(id, repeated) => id == notice.id
       and any index, workaround in notice.workarounds {
         workaround.id == repeated
@@ -142,11 +145,14 @@ pub spec fn is_true_of_notice(refusal: Refusal, lineage: Lineage, notice: Notice
   }
 }
 
-// Whether each track is what the rules make of its marks.
+// Whether each track is what the rules make of its marks, and only the notice's is signed off.
 pub spec fn Entry.is_for(self, lineage: Lineage, policy: Policy) -> Bool {
+  if not follows_sign_offs(lineage, @notice.signed_off, @track.verdicts) { return false }
   @track.is_for(lineage, @notice.marks, policy) and every index, workaround in @notice.workarounds {
     match @own_tracks[index] {
-      some(own) => workaround.marks.size > 0 and own.is_for(lineage, workaround.marks, policy)
+      some(own) => workaround.marks.size > 0
+        and own.is_for(lineage, workaround.marks, policy)
+        and every verdict in own.verdicts { not verdict.signed_off }
       none => workaround.marks.is_empty()
     }
   }

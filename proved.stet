@@ -5,8 +5,10 @@ import ./faults { are_sound, has_origin, is_introduced_below, is_true_of }
 import ./lineage { Lineage, Position }
 import ./origin { origin_passes_on }
 import ./rules {
-  Mark, Policy, Verdict, follows_rules, status_comes_from_parents, verdict_shows_what_stands,
+  Mark, Policy, Verdict, follows_rules, same_but_for_sign_off, status_comes_from_parents,
+  verdict_shows_what_stands,
 }
+import ./sign_offs { follows_sign_offs, is_covered, twins_are_covered_alike }
 import ./standing {
   only_ancestors_marks_count, some_successor_stands, standing_at, twins_have_the_same_standing,
 }
@@ -20,11 +22,14 @@ pub proof fn a_mark_reaches_only_descendants(
   verdicts: [Verdict],
   new_marks: Map<Position, Mark>,
   new_verdicts: [Verdict],
+  signed_off: [Text],
   marked: Position,
   at: Position,
 ) {
   require follows_rules(lineage, marks, policy, verdicts)
   require follows_rules(lineage, new_marks, policy, new_verdicts)
+  require follows_sign_offs(lineage, signed_off, verdicts)
+  require follows_sign_offs(lineage, signed_off, new_verdicts)
   require every other: Position { other == marked or marks.get(other) == new_marks.get(other) }
   require at < verdicts.size and not lineage.is_at_or_below(at, marked)
   claim verdicts[at] == new_verdicts[at]
@@ -32,7 +37,7 @@ pub proof fn a_mark_reaches_only_descendants(
 
   prove every parent in lineage.parents[at] { verdicts[parent] == new_verdicts[parent] } by {
     a_mark_reaches_only_descendants(
-      lineage, policy, marks, verdicts, new_marks, new_verdicts, marked, parent,
+      lineage, policy, marks, verdicts, new_marks, new_verdicts, signed_off, marked, parent,
     )
   }
 
@@ -136,26 +141,31 @@ spec fn lies_between(verdict: Verdict, most: Verdict, least: Verdict) -> Bool {
     and (least.status == :applies) == (verdict.status == :applies)
 }
 
-// Editions with the same ancestry and the same kinds of mark get the same verdict, whatever they're
-// called and whatever order they were declared in. `twins` says where each is in the other lineage.
+// Editions with the same ancestry, kinds of mark and sign-offs get the same verdict, whatever their
+// names and the order they were declared in. `twins` says where each is in the other lineage.
 pub proof fn names_and_order_decide_nothing(
   policy: Policy,
   lineage: Lineage,
   marks: Map<Position, Mark>,
+  signed_off: [Text],
   verdicts: [Verdict],
   other: Lineage,
   other_marks: Map<Position, Mark>,
+  other_signed_off: [Text],
   others: [Verdict],
   twins: [Position],
   at: Position,
 ) {
   require follows_rules(lineage, marks, policy, verdicts) and at < verdicts.size
   require follows_rules(other, other_marks, policy, others)
+  require follows_sign_offs(lineage, signed_off, verdicts)
+  require follows_sign_offs(other, other_signed_off, others)
   require twins.size == verdicts.size and every twin in twins { twin < others.size }
   require every own, twin in twins {
     other.parents[twin] == lineage.parents[own].map(parent => twins[parent])
       and marks.has(own) == other_marks.has(twin)
       and (marks.get(own) is some(:fixed(_))) == (other_marks.get(twin) is some(:fixed(_)))
+      and signed_off.has(lineage.names[own]) == other_signed_off.has(other.names[twin])
   }
 
   // Under `latest_marks` it matters whether two lines share an ancestor, or each has its own.
@@ -168,13 +178,17 @@ pub proof fn names_and_order_decide_nothing(
 
   prove every parent in lineage.parents[at] { verdicts[parent] == others[twins[parent]] } by {
     names_and_order_decide_nothing(
-      policy, lineage, marks, verdicts, other, other_marks, others, twins, parent,
+      policy, lineage, marks, signed_off, verdicts, other, other_marks, other_signed_off, others,
+      twins, parent,
     )
   }
 
   if policy == :latest_marks {
     twins_have_the_same_standing(lineage, marks, other, other_marks, twins, at)
   }
+
+  prove same_but_for_sign_off(verdicts[at], others[twins[at]])
+  twins_are_covered_alike(lineage, signed_off, other, other_signed_off, twins, at)
 }
 
 // No problem comes from nowhere. If the marks were accepted, then wherever it applies it has come
@@ -271,15 +285,17 @@ pub proof fn the_standing_marks_decide(
 }
 
 // Under `latest_marks`, no merge loses a problem that nobody has fixed since. Nor does one overrule
-// a fix that nobody has undone, without asking a person to look.
+// a fix that nobody has undone, unless a person is asked to look or has signed the notice off.
 pub proof fn no_merge_loses_a_mark(
   lineage: Lineage,
   marks: Map<Position, Mark>,
+  signed_off: [Text],
   verdicts: [Verdict],
   marked: Position,
   at: Position,
 ) {
   require follows_rules(lineage, marks, :latest_marks, verdicts) and at < verdicts.size
+  require follows_sign_offs(lineage, signed_off, verdicts)
   require marks.has(marked) and lineage.is_at_or_below(at, marked)
   require every between, mark in marks {
     if lineage.is_at_or_below(between, marked) and lineage.is_at_or_below(at, between) {
@@ -288,7 +304,9 @@ pub proof fn no_merge_loses_a_mark(
   }
 
   claim if marks[marked] is :fixed(_) {
-    verdicts[at].status == :fixed or verdicts[at].is_flagged()
+    verdicts[at].status == :fixed
+      or (verdicts[at].contested
+        and (verdicts[at].is_flagged() or is_covered(lineage, signed_off, at)))
   } else {
     verdicts[at].status == :applies
   }

@@ -70,6 +70,7 @@ pub fn Mark.status(self) -> Status {
 pub fn spread(lineage: Lineage, marks: Map<Position, Mark>, policy: Policy) -> List<Verdict> {
   proved require every at, _ in marks { at < lineage.parents.size }
   claim follows_rules(lineage, marks, policy, result)
+  claim every verdict in result { not verdict.signed_off }
 
   standings = if policy == :latest_marks { survey(lineage, marks) } else { List<Standing>() }
   var verdicts = List<Verdict>()
@@ -153,7 +154,7 @@ pub spec fn follows_rules(
 }
 
 // Whether a verdict is the one for an edition with this mark, these parents and these marks
-// standing.
+// standing. Whether it's `signed_off` is left to `follows_sign_offs`.
 pub spec fn is_right(
   verdict: Verdict,
   mark: read Mark?,
@@ -191,4 +192,8 @@ pub spec fn is_right(
   is_overruled = (policy == :all_parents and disagree) or (policy == :fix_wins and some_fixed)
   if some_apply and not is_overruled { return verdict.status == :applies }
   verdict.status == if some_fixed { :fixed } else { :absent }
+}
+
+pub spec fn same_but_for_sign_off(verdict: Verdict, other: Verdict) -> Bool {
+  other == Verdict { ..verdict, signed_off: other.signed_off }
 }

@@ -10,10 +10,10 @@ import ./origin
 import ./packed { Packed }
 import ./refusal { Fault }
 import ./rules {
-  Mark, Policy, Verdict, follows_rules, some_parent_is_alike, spread, status_comes_from_parents,
-  verdict_shows_what_stands,
+  Mark, Policy, Verdict, follows_rules, rules_ignore_sign_offs, some_parent_is_alike, spread,
+  status_comes_from_parents, verdict_shows_what_stands,
 }
-import ./sign_offs
+import ./sign_offs { follows_sign_offs, is_true_of_sign_offs }
 import ./standing { standing_marks, stands }
 
 pub type Track {
@@ -28,8 +28,15 @@ pub type Track {
 pub fn Track.new(lineage: Lineage, marks: [Mark], policy: Policy, signed_off: [Text]) -> Track
     fails Fault {
   claim if succeeds { result.is_for(lineage, marks, policy) }
+  claim if succeeds { follows_sign_offs(lineage, signed_off, result.verdicts) }
   claim if succeeds { are_sound(lineage, marks) }
-  claim if fails fault { is_true_of(fault, lineage, marks) }
+  claim if succeeds {
+    every name in signed_off { lineage.names.has(name) }
+  }
+
+  claim if fails fault {
+    is_true_of(fault, lineage, marks) or is_true_of_sign_offs(fault, lineage, signed_off)
+  }
 
   // This comes first, since the slip can also look like a contradiction or nothing to carry.
   for mark in marks {
@@ -41,7 +48,9 @@ pub fn Track.new(lineage: Lineage, marks: [Mark], policy: Policy, signed_off: [T
   if not marks.any(mark => mark is :introduced(_)) { fail :never_introduced }
   if marks.any(mark => mark is :carried_over(_, _)) { origin.check_sources(lineage, marks) }
   var verdicts = spread(lineage, placed, policy)
+  spec unsigned = verdicts
   sign_offs.lift_flags(lineage, checked, edit verdicts)
+  proof rules_ignore_sign_offs(lineage, placed, policy, unsigned, verdicts)
   packed = verdicts.map(verdict => Packed(verdict))
   track = Track { marks: placed, verdicts: proof_only(verdicts), packed }
   track.check_fixes(lineage, marks)

@@ -1,4 +1,5 @@
-// What `latest_marks` has in common with the policies that only look at the parents.
+// What `latest_marks` has in common with the policies that only look at the parents, and that
+// no policy looks at sign-offs.
 part of rules
 
 // A problem has to come from a parent, and where no doubt does, every policy takes the parents'
@@ -73,4 +74,16 @@ spec fn shows(verdict: Verdict, standing: Standing) -> Bool {
   standing.has_problem == (verdict.status == :applies)
     and standing.has_fix == (verdict.status == :fixed or verdict.contested)
     and verdict.contested == (standing.has_problem and standing.has_fix)
+}
+
+pub proof fn rules_ignore_sign_offs(
+  lineage: Lineage,
+  marks: Map<Position, Mark>,
+  policy: Policy,
+  verdicts: [Verdict],
+  others: [Verdict],
+) {
+  require follows_rules(lineage, marks, policy, verdicts) and others.size == verdicts.size
+  require every at, verdict in verdicts { same_but_for_sign_off(verdict, others[at]) }
+  claim follows_rules(lineage, marks, policy, others)
 }
