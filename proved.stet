@@ -1,6 +1,7 @@
 // Laws about whole lineages, worded as the harm that must never happen. They hold for any verdicts
 // that follow the rules, as those in a Catalog do. Nothing imports this file.
 import ./descent { are_fewest_steps }
+import ./entry { Entry }
 import ./faults { are_sound, has_origin, is_introduced_below, is_true_of }
 import ./lineage { Lineage, Position }
 import ./origin { origin_passes_on }
@@ -12,7 +13,9 @@ import ./sign_offs { follows_sign_offs, is_covered, twins_are_covered_alike }
 import ./standing {
   only_ancestors_marks_count, some_successor_stands, standing_at, twins_have_the_same_standing,
 }
-import ./track { Track, every_mark_leaves_a_trace, introductions_are_below_parents }
+import ./track {
+  Track, every_mark_leaves_a_trace, introductions_are_below_parents, same_statuses_give_one_path,
+}
 
 // Adding, changing or removing a mark, such as a fix, changes nothing outside its descendants.
 pub proof fn a_mark_reaches_only_descendants(
@@ -313,6 +316,108 @@ pub proof fn no_merge_loses_a_mark(
 
   some_successor_stands(lineage, marks, marked, at)
   the_standing_marks_decide(lineage, marks, verdicts, at)
+}
+
+// Whatever is signed off, the same marks give the same status, and say the same of the parents, of
+// the policy and of being contested.
+pub proof fn a_sign_off_changes_no_status(
+  lineage: Lineage,
+  marks: Map<Position, Mark>,
+  policy: Policy,
+  verdicts: [Verdict],
+  others: [Verdict],
+  at: Position,
+) {
+  require follows_rules(lineage, marks, policy, verdicts) and at < verdicts.size
+  require follows_rules(lineage, marks, policy, others)
+  claim same_but_for_sign_off(verdicts[at], others[at])
+  decreases at
+
+  prove every parent in lineage.parents[at] {
+    same_but_for_sign_off(verdicts[parent], others[parent])
+  } by {
+    a_sign_off_changes_no_status(lineage, marks, policy, verdicts, others, parent)
+  }
+}
+
+// Whatever is signed off, the same marks give the same deciding path.
+pub proof fn a_sign_off_changes_no_path(
+  lineage: Lineage,
+  policy: Policy,
+  track: Track,
+  path: [Position],
+  other: Track,
+  other_path: [Position],
+  end: Position,
+) {
+  require follows_rules(lineage, track.marks, policy, track.verdicts) and end < track.verdicts.size
+  require follows_rules(lineage, other.marks, policy, other.verdicts)
+  require identical(track.marks, other.marks)
+  require track.is_deciding_path(lineage, path, end)
+  require other.is_deciding_path(lineage, other_path, end)
+  claim path == other_path
+
+  prove every at, verdict in track.verdicts { verdict.status == other.verdicts[at].status } by {
+    a_sign_off_changes_no_status(lineage, track.marks, policy, track.verdicts, other.verdicts, at)
+  }
+
+  same_statuses_give_one_path(lineage, track, path, other, other_path, end)
+}
+
+// Adding or removing sign-offs changes no verdict outside their editions and those editions'
+// descendants. So neither does their order, nor a repeat.
+pub proof fn a_sign_off_reaches_only_descendants(
+  lineage: Lineage,
+  marks: Map<Position, Mark>,
+  policy: Policy,
+  signed_off: [Text],
+  verdicts: [Verdict],
+  new_signed_off: [Text],
+  new_verdicts: [Verdict],
+  at: Position,
+) {
+  require follows_rules(lineage, marks, policy, verdicts) and at < verdicts.size
+  require follows_rules(lineage, marks, policy, new_verdicts)
+  require follows_sign_offs(lineage, signed_off, verdicts)
+  require follows_sign_offs(lineage, new_signed_off, new_verdicts)
+  require every above, name in lineage.names {
+    if lineage.is_at_or_below(at, above) { signed_off.has(name) == new_signed_off.has(name) }
+  }
+
+  claim verdicts[at] == new_verdicts[at]
+
+  a_sign_off_changes_no_status(lineage, marks, policy, verdicts, new_verdicts, at)
+}
+
+// Nobody is asked again about a notice that's signed off, unless the edition's own parents
+// disagree. No other flag is lost, on the notice or on a workaround that has marks.
+pub proof fn a_sign_off_hides_only_what_it_covers(
+  lineage: Lineage,
+  policy: Policy,
+  entry: Entry,
+  at: Position,
+) {
+  require entry.is_for(lineage, policy) and at < lineage.names.size
+
+  spec verdict = entry.track.verdicts[at]
+
+  claim verdict.is_flagged()
+    == if is_covered(lineage, entry.notice.signed_off, at) {
+      verdict.parents_disagree
+    } else {
+      needs_a_look(verdict, policy)
+    }
+
+  claim every slot in entry.own_tracks {
+    if slot is some(own) {
+      own.verdicts[at].is_flagged() == needs_a_look(own.verdicts[at], policy)
+    }
+  }
+}
+
+spec fn needs_a_look(verdict: Verdict, policy: Policy) -> Bool {
+  verdict.parents_disagree
+    or if policy == :latest_marks { verdict.contested } else { verdict.depends_on_policy }
 }
 
 // Whether a line of descent of exactly this many steps leads from start down to an edition.
