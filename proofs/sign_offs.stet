@@ -33,5 +33,7 @@ pub proof fn twins_are_covered_alike(
   }
 
   cover_comes_by_parents(lineage, signed_off, at)
+
+  // The same goes for its twin, whose parents are the twins of its own.
   cover_comes_by_parents(other, other_signed_off, twins[at])
 }
