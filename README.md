@@ -64,6 +64,7 @@ repeated name, a cycle, and these faults in a notice's or a workaround's marks, 
 
 | Fault | What's wrong |
 |-|-|
+| `:unknown_edition(name)` | A mark, or one of a notice's sign-offs, names something that isn't an edition. |
 | `:never_introduced` | No mark is `introduced`. |
 | `:contradiction(edition)` | The problem both begins and ends there. |
 | `:nothing_to_carry(to, from)` | The source doesn't have the problem under any policy, or would only have it because of that copy. |
@@ -102,7 +103,8 @@ goes by those marks. Everywhere else, and for a workaround with no marks, it giv
 Such an edition's verdict has `parents_disagree`. Wherever another policy would change whether the
 notice applies, at that edition or below it, the verdict has `depends_on_policy`. A report's `flags`
 lists the verdicts for which `is_flagged()` is true, including the notices that the policy cleared.
-Under the first four policies, that's both kinds.
+Under the first four policies, that's both kinds, unless a [sign-off](#signing-off-a-notice) lifts
+the second.
 
 ### `:latest_marks`
 
@@ -125,14 +127,38 @@ source plays no part.
 That holds even where the parents agree, so a merge is fixed if each parent brings the fix that the
 other lacks. A workaround's marks follow the same rules, so a contested one is offered, with a flag.
 
-A verdict is flagged exactly when its parents disagree or it's `contested`, which the history can't
-settle. `depends_on_policy` keeps its meaning, but doesn't call for a look. The verdict's field
-`by_latest_marks` tells `is_flagged()` so, and is true of every verdict under this policy.
+A verdict is flagged exactly when its parents disagree, or it's `contested`, which the history can't
+settle, and isn't signed off. `depends_on_policy` keeps its meaning, but doesn't call for a look.
+The verdict's field `by_latest_marks` tells `is_flagged()` so, and is true of every verdict under
+this policy.
 
 The deciding path starts at a standing mark that has the edition's status, so the path of a fix may
 pass editions where the notice still applied. A contested explanation lists the editions of all the
 standing fixes in `standing_fixes`, and prints as in
 `reintroduced at q -> m (parents disagree); but fixed at s, p`.
+
+## Signing off a notice
+
+Once you've checked a flagged notice by hand and found its verdict right, add that edition to the
+notice's `signed_off`, so that later reports don't ask again:
+
+```stet
+Notice { id: "leak", marks: [:introduced("1.0"), :fixed("1.2")], signed_off: ["3.1"] }
+```
+
+At 3.1, and at every edition that descends from it by any line, `is_flagged()` is then false and the
+report leaves the notice out of its `flags`, under all five policies. A sign-off never runs out. It
+reaches past later marks and merges, and so covers doubts that arose after you checked.
+
+**An edition whose own parents disagree stays flagged,** even if the sign-off names it. So each such
+merge still shows in its own report, and the editions below it are covered as usual.
+
+- A sign-off isn't a mark. The verdict keeps its status, `depends_on_policy` and `contested`, and
+  its explanation reads as before. Its field `signed_off` is true just where a flag was lifted.
+- It covers that notice alone. A workaround with marks keeps its own flags, and one without has the
+  notice's verdict.
+- The list may be in any order, repeat an edition, or name one where nothing is flagged. A name that
+  isn't an edition is refused with `:bad_notice(id, :unknown_edition(name))`, as in a mark.
 
 ## Size
 
@@ -143,6 +169,10 @@ all the notices took 25 ms. That call goes through the whole lineage, however ne
 which took 1 ms for one notice. Checking carry-overs may search the lineage once for each list of
 marks that has any. When every notice needed a full search, the build took 2 s. A list with a fix
 that has no mark above it takes one more pass, which adds little.
+
+A notice with sign-offs takes one more pass, however many it has, and its verdicts take no more
+room. With a sign-off on each of 1,000 notices, 100,000 editions took about 1 s to build, or 3 s
+under `:latest_marks` (test/signed_off.stet).
 
 Under `:latest_marks` a catalog is the same size, and that benchmark took 1.4 s to build. A trunk
 of 50,000 merges with 1,000 notices took 1.2 s (test/merges.stet), and a chain of a million editions
@@ -182,7 +212,7 @@ building one covers the calls that don't panic. Checking and spreading a notice'
   contested exactly where a fix stands too. It's fixed exactly where only fixes stand.
 - Under `:latest_marks`, a problem that's marked on an ancestor applies if there's no fix between
   the two, on any line. A fix on an ancestor, with no mark of the problem between, leaves the edition
-  fixed or flagged.
+  fixed, or else contested, and then flagged unless a sign-off covers it.
 - A verdict has `parents_disagree` exactly when they do.
 - A verdict without `depends_on_policy` has the same status under all five policies. One with it
   applies under `:any_parent`, and doesn't under `:all_parents`.
@@ -193,8 +223,16 @@ building one covers the calls that don't panic. Checking and spreading a notice'
   `introduced` or `reintroduced` mark.
 - Nothing is called fixed before the problem began: an ancestor of an `introduced` mark is absent,
   unless it or one of its own ancestors is marked as having the problem.
-- Two lineages with the same shape and the same kinds of mark in the same places get the same
-  verdicts, whatever their editions are called or the order that they were declared in.
+- Two lineages with the same shape, and the same kinds of mark and sign-offs in the same places, get
+  the same verdicts, whatever their editions are called or the order that they were declared in.
+
+**Sign-offs**
+
+- At or below one of its sign-offs, a notice is flagged exactly where the edition's own parents
+  disagree. No other flag is lifted, on a notice or on a workaround with marks.
+- A sign-off changes no deciding path, and nothing in a verdict but `signed_off`. That field plays
+  no part in which workarounds or nearest free descendants are offered.
+- It changes no verdict on another notice, or outside its edition and that edition's descendants.
 
 **Answers**
 
@@ -219,8 +257,9 @@ building one covers the calls that don't panic. Checking and spreading a notice'
 **Only tested,** by examples and against a plain model: the rest of the order of `editions()`,
 that renaming editions changes no path and no order of `nearest_free`'s ties, that every policy
 gives the same refusal when several are true, that `:own_source` then comes ahead of a list's other
-faults, and the printed text. The scripts in test/ time a chain of a million editions, and a
-trunk of 50,000 merges.
+faults, that an unknown sign-off ranks among them as an unknown fix would, and the printed text. The
+scripts in test/ time a chain of a million editions, a trunk of 50,000 merges, and 1,000 notices
+that are signed off.
 
 **Checked at run time,** with a panic if one broke: that a cycle which `graph` reports is real, and
 that a lineage has at most 2^30 editions and 2^30 links to parents.
