@@ -171,8 +171,8 @@ marks that has any. When every notice needed a full search, the build took 2 s. 
 that has no mark above it takes one more pass, which adds little.
 
 A notice with sign-offs takes one more pass, however many it has, and its verdicts take no more
-room. With a sign-off on each of 1,000 notices, 100,000 editions took about 1 s to build, or 3 s
-under `:latest_marks` (test/signed_off.stet).
+room. With a sign-off on each of 1,000 notices, 100,000 editions took about 1 s to build, and up
+to 3 s under `:latest_marks` (test/signed_off.stet).
 
 Under `:latest_marks` a catalog is the same size, and that benchmark took 1.4 s to build. A trunk
 of 50,000 merges with 1,000 notices took 1.2 s (test/merges.stet), and a chain of a million editions
