@@ -191,9 +191,12 @@ bench/shapes.stet times two such histories, with one notice and a mark on half o
 
 ## What's proved
 
-The proofs take the claims of Stet's `graph` package and standard library as given. Short of running
-out of memory, every call ends, and no question that's put to a catalog panics. What's said here of
-building one covers the calls that don't panic. Checking and spreading a notice's marks never does.
+The proofs are about the marks that you give, and can't tell whether those are right. They take the
+claims of Stet's `graph` package and standard library as given.
+
+Short of running out of memory, every call ends, and no question that's put to a catalog panics.
+Building one can only panic while it puts the editions in order (see **Checked at run time**), and
+the rules below hold whenever it doesn't.
 
 **What's accepted**
 
@@ -206,14 +209,18 @@ building one covers the calls that don't panic. Checking and spreading a notice'
 
 **Verdicts,** on notices and on workarounds with marks
 
-- Under the first four policies, every verdict follows from the edition's own mark, its parents'
-  verdicts and the policy, and none is contested.
+- Under the first four policies, an edition's own mark decides its status. Without one, its parents
+  do, by the table of policies if they disagree. No verdict is contested.
 - Under `:latest_marks`, a notice applies exactly where a mark of the problem stands, and is
   contested exactly where a fix stands too. It's fixed exactly where only fixes stand.
-- Under `:latest_marks`, a problem that's marked on an ancestor applies if there's no fix between
-  the two, on any line. A fix on an ancestor, with no mark of the problem between, leaves the edition
-  fixed, or else contested, and then flagged unless a sign-off covers it.
-- A verdict has `parents_disagree` exactly when they do.
+- Under `:latest_marks`, a problem that's marked on an ancestor applies if every line from there to
+  the edition is free of fixes. One such line isn't enough.
+- Under `:latest_marks`, if an ancestor has a fix, and every line from there to the edition is free
+  of marks of the problem, the edition is fixed or contested.
+- A verdict has `parents_disagree` exactly when the notice applies to some of the edition's parents
+  and not to others. It's then flagged.
+- Sign-offs aside, the only other flagged verdicts are the contested ones under `:latest_marks`, and
+  those with `depends_on_policy` under the other four. All of those are flagged.
 - A verdict without `depends_on_policy` has the same status under all five policies. One with it
   applies under `:any_parent`, and doesn't under `:all_parents`.
 - A fix, like any mark, changes no verdict outside its edition and that edition's descendants.
@@ -221,29 +228,32 @@ building one covers the calls that don't panic. Checking and spreading a notice'
   problem began or was copied to. Under `:any_parent`, it applies to all such editions.
 - Wherever it applies, it can be traced through parents and carry-overs, and past no fix, to an
   `introduced` or `reintroduced` mark.
-- Nothing is called fixed before the problem began: an ancestor of an `introduced` mark is absent,
-  unless it or one of its own ancestors is marked as having the problem.
-- Two lineages with the same shape, and the same kinds of mark and sign-offs in the same places, get
-  the same verdicts, whatever their editions are called or the order that they were declared in.
+- A notice is absent from each ancestor of an `introduced` mark, unless that edition or one of its
+  own ancestors is marked as having the problem. Elsewhere, an edition that never had the problem
+  can be called fixed.
+- Renaming editions, or declaring them in another order, changes no verdict, as long as each one
+  lists its parents in the same order.
 
 **Sign-offs**
 
 - At or below one of its sign-offs, a notice is flagged exactly where the edition's own parents
   disagree. No other flag is lifted, on a notice or on a workaround with marks.
-- A sign-off changes no deciding path, and nothing in a verdict but `signed_off`. That field plays
-  no part in which workarounds or nearest free descendants are offered.
+- A sign-off changes no deciding path, and no field of a verdict but `signed_off`. The same
+  workarounds and nearest free descendants are offered with it as without.
 - It changes no verdict on another notice, or outside its edition and that edition's descendants.
 
 **Answers**
 
 - `editions()` has each edition once, after all its parents.
 - A report has exactly the notices that apply, each with its own summary and exactly the workarounds
-  that apply, and exactly the flags that are due on notices and on workarounds. Each is there once,
-  in the order given.
-- A deciding path, of a notice or a workaround, goes from parent to child, from the mark that it
-  names (or from an edition with no parents) to the edition, past no other mark. Under the first
-  four policies, and for an absent notice, it has one status all the way, and at a merge it comes
-  through the first parent with that status.
+  that apply. Each is there once, in the order given.
+- A report's flags are exactly the flagged notices, and the flagged workarounds that have marks of
+  their own and whose notice applies. These too are there once each, in the order given.
+- A deciding path, of a notice or a workaround, is a real line of descent that ends at the edition.
+  It starts at the mark that it names, or else at an edition with no parents, and passes no other
+  mark.
+- Under the first four policies, and for an absent notice, the path has one status all the way. At a
+  merge, it comes through the first parent with that status.
 - Under `:latest_marks`, wherever a mark stands, the path starts at a standing mark that has the
   edition's status. Of a merge's parents that are at or below such a mark, it comes through the
   first with that status, or else the first.
@@ -252,14 +262,18 @@ building one covers the calls that don't panic. Checking and spreading a notice'
 - `explain_workaround` says that a workaround applies exactly where the report offers it. Wherever
   the notice doesn't apply, its whole answer is that of `explain`.
 - `nearest_free` returns only free descendants, at their true distance, and misses none that's as
-  near or nearer. Each is there once, in the order of `editions()`.
+  near or nearer. Each is there once, in the order of `editions()`. "Free" goes by the catalog's
+  policy, and an answer has `depends_on_policy` exactly when a chosen notice's verdict there does.
 
-**Only tested,** by examples and against a plain model: the rest of the order of `editions()`,
-that renaming editions changes no path and no order of `nearest_free`'s ties, that every policy
-gives the same refusal when several are true, that `:own_source` then comes ahead of a list's other
-faults, that an unknown sign-off ranks among them as an unknown fix would, and the printed text. The
-scripts in test/ time a chain of a million editions, a trunk of 50,000 merges, and 1,000 notices
-that are signed off.
+**Only tested**
+
+- The order of `editions()`, beyond parents coming first.
+- That renaming editions changes no path, and doesn't reorder `nearest_free`'s ties.
+- Which refusal you get when several are true. It's the same under every policy, `:own_source` comes
+  ahead of a list's other faults, and an unknown sign-off ranks as an unknown fix would.
+- The printed text of explanations and refusals.
+- Speed. The scripts in test/ time a chain of a million editions, a trunk of 50,000 merges, and
+  1,000 notices that are signed off.
 
 **Checked at run time,** with a panic if one broke: that a cycle which `graph` reports is real, and
 that a lineage has at most 2^30 editions and 2^30 links to parents.
