@@ -1,6 +1,8 @@
 #!/bin/sh
-# Proves and releases README.md's first example in a project of its own, as a user would. The
-# package's own proofs can pass where a caller's don't, since `stet add` leaves proofs/found/ behind.
+# Proves, releases and runs a program in a project of its own, as a user would. The package's own
+# proofs can pass where a caller's don't, since `stet add` leaves proofs/found/ behind.
+#
+# The program is the file that's named, or else README.md's first example.
 set -eu
 
 package=$PWD
@@ -18,11 +20,14 @@ stet new app tool
 cd app
 rm -r src/* test
 stet add "$package" local/editions
-first_block stet > src/main.stet
+if [ $# -eq 0 ]; then
+  first_block stet
+else
+  sed 's|^import editions|import local/editions|' "$package/$1"
+fi > src/main.stet
+
 stet check --fix
 stet prove --fresh
 stet release
-
-first_block text > ../expected
-out/app > ../printed
-diff ../expected ../printed
+out/main > ../printed
+if [ $# -eq 0 ]; then first_block text | diff - ../printed; fi
