@@ -60,6 +60,11 @@ pub fn Entry.new(lineage: Lineage, notice: Notice, policy: Policy) -> Entry fail
       any earlier in 0..done { notice.workarounds[earlier].id == id }
     }
 
+    // Without this, only a long search finds the proof, and a caller's release doesn't make one.
+    invariant own_tracks.size == done and every index, slot in own_tracks {
+      is_own_track(slot, lineage, notice.workarounds[index], policy)
+    }
+
     if ids.has(workaround.id) { fail :duplicate_workaround(notice.id, workaround.id) }
     ids.add(workaround.id)
     if workaround.marks.is_empty() {
@@ -149,12 +154,21 @@ pub spec fn is_true_of_notice(refusal: Refusal, lineage: Lineage, notice: Notice
 pub spec fn Entry.is_for(self, lineage: Lineage, policy: Policy) -> Bool {
   if not follows_sign_offs(lineage, @notice.signed_off, @track.verdicts) { return false }
   @track.is_for(lineage, @notice.marks, policy) and every index, workaround in @notice.workarounds {
-    match @own_tracks[index] {
-      some(own) => workaround.marks.size > 0
-        and own.is_for(lineage, workaround.marks, policy)
-        and every verdict in own.verdicts { not verdict.signed_off }
-      none => workaround.marks.is_empty()
-    }
+    is_own_track(@own_tracks[index], lineage, workaround, policy)
+  }
+}
+
+spec fn is_own_track(
+  slot: Track?,
+  lineage: Lineage,
+  workaround: Workaround,
+  policy: Policy,
+) -> Bool {
+  match slot {
+    some(own) => workaround.marks.size > 0
+      and own.is_for(lineage, workaround.marks, policy)
+      and every verdict in own.verdicts { not verdict.signed_off }
+    none => workaround.marks.is_empty()
   }
 }
 

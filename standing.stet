@@ -146,7 +146,9 @@ pub fn standing_marks(
 ) -> List<Position> {
   proved require end < lineage.parents.size
   claim every at: Position { result.has(at) == stands(lineage, marks, at, end) }
-  claim every index in 1..result.size { result[index - 1] < result[index] }
+  claim every index, at in result {
+    every earlier in 0..index { result[earlier] < at }
+  }
 
   // Children come last, so one pass backward is enough.
   var is_above = List.filled(lineage.parents.size, false)
@@ -162,7 +164,9 @@ pub fn standing_marks(
       found.has(other) == (other >= at and stands(lineage, marks, other, end))
     }
 
-    invariant every index in 1..found.size { found[index - 1] > found[index] }
+    invariant every index, other in found {
+      every earlier in 0..index { found[earlier] > other }
+    }
 
     proof superseding_comes_by_children(lineage, marks, at, end)
     children = lineage.children[at]
