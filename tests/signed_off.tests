@@ -135,3 +135,57 @@ test "a sign-off reaches past a later merge whose parents disagree" {
   expect flagged_editions(catalog) == ["3.0", "3.0a", "4.0"]
   expect catalog.verdict("4.1", "leak").signed_off
 }
+
+// Each name in turn, with its status, and with "!" if it's flagged.
+fn judged(catalog: Catalog, names: List<Text>) -> Text {
+  flagged = flagged_editions(catalog)
+  names
+    .map(name => "{catalog.verdict(name, "leak").status}{if flagged.has(name) { "!" } else { "" }}")
+    .join(" ")
+}
+
+fn leak_with(mark: Mark, signed_off: List<Text> = ["3.1"]) -> Notice {
+  Notice { id: "leak", marks: leak().marks + [mark], signed_off }
+}
+
+test "a sign-off doesn't cover a problem that came back after the check" {
+  editions = releases() + [
+    Edition { name: "4.0", parents: ["3.2", "1.3"] },
+    Edition { name: "4.1", parents: ["4.0"] },
+    Edition { name: "3.1a", parents: ["3.1"] },
+    Edition { name: "4.2", parents: ["4.1", "3.1a"] },
+  ]
+
+  policy = each(Policy.fix_wins, :all_parents, :any_parent)
+  status = if policy == :any_parent { "applies" } else { "fixed" }
+  names: List<Text> = ["4.0", "4.1", "4.2", "3.1", "3.1a"]
+  once = Catalog(editions, [leak_with(:reintroduced("3.2"))], policy)
+  expect judged(once, names) == "{status}! {status}! {status}! {status} {status}"
+  again = Catalog(editions, [leak_with(:reintroduced("3.2"), ["3.1", "4.1"])], policy)
+  expect judged(again, names) == "{status}! {status} {status} {status} {status}"
+}
+
+// The releases, and then 4.0 from 1.3 and 3.2, and 4.1 from 4.0.
+fn rejoined() -> List<Edition> {
+  releases()
+    + [Edition { name: "4.0", parents: ["1.3", "3.2"] }, Edition { name: "4.1", parents: ["4.0"] }]
+}
+
+test "a sign-off doesn't cover a verdict that's the opposite of the one that was checked" {
+  names: List<Text> = ["3.2", "4.0", "4.1"]
+  expect judged(Catalog(rejoined(), [leak()], :first_parent), names) == "applies fixed! fixed!"
+  expect judged(Catalog(rejoined(), [leak()], :any_parent), names) == "applies applies! applies"
+}
+
+test "a sign-off doesn't cover a mark that's merged in from another line, even one that agrees" {
+  names: List<Text> = ["3.2", "4.0", "4.1"]
+  expect judged(Catalog(rejoined(), [leak()], :fix_wins), names) == "fixed fixed fixed"
+  expect judged(Catalog(rejoined(), [leak_with(:fixed("1.3"))], :fix_wins), names)
+    == "fixed fixed! fixed!"
+}
+
+test "a sign-off on a merge covers its descendants, and one on a branch covers a later merge" {
+  editions = releases() + [Edition { name: "5.0", parents: ["3.0a", "3.2"] }]
+  expect flagged_editions(Catalog(editions, [leak()], :any_parent)) == ["3.0", "3.0a"]
+  expect flagged_editions(Catalog(editions, [leak(["3.0"])], :any_parent)) == ["3.0"]
+}
