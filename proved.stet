@@ -2,7 +2,7 @@
 // that follow the rules, as those in a Catalog do. Nothing imports this file.
 import ./descent { are_fewest_steps }
 import ./entry { Entry }
-import ./faults { are_sound, has_origin, is_introduced_below, is_true_of }
+import ./faults { are_sound, has_origin, is_introduced_below, is_on, is_true_of }
 import ./lineage { Lineage, Position }
 import ./origin { origin_passes_on }
 import ./rules {
@@ -413,6 +413,34 @@ pub proof fn a_sign_off_hides_only_what_it_covers(
       own.verdicts[at].is_flagged() == needs_a_look(own.verdicts[at], policy)
     }
   }
+}
+
+// Nobody's word is taken for what they didn't see. Wherever a flag is lifted, someone signed off an
+// edition at or above it that has every mark in its history, and agrees on whether it's affected.
+pub proof fn a_sign_off_vouches_only_for_what_was_checked(
+  lineage: Lineage,
+  policy: Policy,
+  entry: Entry,
+  at: Position,
+) {
+  require entry.is_for(lineage, policy) and at < lineage.names.size
+
+  spec verdicts = entry.track.verdicts
+
+  claim if needs_a_look(verdicts[at], policy) and not verdicts[at].is_flagged() {
+    any checked, name in lineage.names {
+      entry.notice.signed_off.has(name)
+        and lineage.is_at_or_below(at, checked)
+        and (verdicts[at].status == :applies) == (verdicts[checked].status == :applies)
+        and every mark in entry.notice.marks {
+          if is_in_history(lineage, mark, at) { is_in_history(lineage, mark, checked) }
+        }
+    }
+  }
+}
+
+spec fn is_in_history(lineage: Lineage, mark: Mark, at: Int) -> Bool {
+  any above, name in lineage.names { is_on(mark, name) and lineage.is_at_or_below(at, above) }
 }
 
 spec fn needs_a_look(verdict: Verdict, policy: Policy) -> Bool {
