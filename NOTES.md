@@ -1,10 +1,7 @@
 # Notes
 
 ## Open questions about the spec
-- Should a sign-off also lift the flag of an edition whose own parents disagree? The ticket on
-  sign-offs lifts every flag at or below one, but SPEC.md and rule 4 say that such an edition is
-  flagged, and the ticket neither names that rule nor has a case of it. So the rule is kept: that
-  edition stays flagged, even if the sign-off names it. Its descendants are covered as usual.
+None.
 
 ## Rules that must always hold
 1. A fix clears only the edition that it names and that edition's descendants.
@@ -32,6 +29,9 @@
     descendants are offered.
 16. A sign-off changes nothing for another notice, or outside the edition that it names and that
     edition's descendants.
+17. A program that imports the package can be proved and released.
+18. A sign-off never lifts a flag at an edition that has a mark in its history that the signed-off
+    edition lacks, or where the notice applies at just one of the two.
 
 ## Other rules
 - "Carried over" means that the problem was copied into an edition from another one, as by a
@@ -52,8 +52,8 @@
   with no flag, if each brings the fix that the other lacks.
 - Under `latest_marks`, a verdict is flagged exactly when its parents disagree, or it's contested
   and not signed off. `is_flagged()` and a report's flags agree on that.
-- A sign-off reaches every descendant, by any line, even past a later mark or a later merge whose
-  parents disagree.
+- A sign-off compares a descendant with its own edition, and not with those between them. So it can
+  cover an edition below one that it doesn't cover, and `fixed` and `absent` count as the same.
 - A verdict says `signed_off` only where a sign-off lifted its flag. So one that has no flag to lift
   changes no answer.
 - A sign-off that names no edition is refused as if it were a `fixed` mark at the end of its

@@ -146,12 +146,18 @@ notice's `signed_off`, so that later reports don't ask again:
 Notice { id: "leak", marks: [:introduced("1.0"), :fixed("1.2")], signed_off: ["3.1"] }
 ```
 
-At 3.1, and at every edition that descends from it by any line, `is_flagged()` is then false and the
-report leaves the notice out of its `flags`, under all five policies. A sign-off never runs out. It
-reaches past later marks and merges, and so covers doubts that arose after you checked.
+A sign-off *covers* its own edition, and each descendant for which both of these hold:
 
-**An edition whose own parents disagree stays flagged,** even if the sign-off names it. So each such
-merge still shows in its own report, and the editions below it are covered as usual.
+- Every mark of the notice on that descendant or its ancestors is on the signed-off edition or its
+  ancestors. A carry-over is a mark on its target, and a workaround's marks play no part.
+- The notice applies at both editions, or at neither.
+
+So it stops at any mark that you hadn't seen, even one that's merged in from another line and agrees
+with the verdict. Each sign-off is judged alone, and one that covers an edition is enough. There,
+`is_flagged()` is false and the report leaves the notice out of its `flags`, under all five policies.
+
+**An edition whose own parents disagree stays flagged,** even if it's covered. So each such merge
+still shows in its own report, and the editions below it are covered as usual.
 
 - A sign-off isn't a mark. The verdict keeps its status, `depends_on_policy` and `contested`, and
   its explanation reads as before. Its field `signed_off` is true just where a flag was lifted.

@@ -1,5 +1,5 @@
-// How far below an edition its descendants are.
-import ./lineage { Lineage, Position }
+// Which editions are above or below another, and how far below its descendants are.
+import ./lineage { Lineage, Position, descent_comes_by_children }
 
 // Says for each edition whether it's one of these, or descends from one.
 pub fn at_or_below(lineage: Lineage, starts: [Position]) -> List<Bool> {
@@ -22,6 +22,26 @@ pub fn at_or_below(lineage: Lineage, starts: [Position]) -> List<Bool> {
   }
 
   is_below
+}
+
+// Says for each edition whether it's this one, or one of its ancestors.
+pub fn at_or_above(lineage: Lineage, end: Position) -> List<Bool> {
+  proved require end < lineage.parents.size
+  claim result.size == lineage.parents.size
+  claim every at, is_above in result { is_above == lineage.is_at_or_below(end, at) }
+
+  // Children come last, so one pass backward is enough.
+  var is_above = List.filled(lineage.parents.size, false)
+  for at in reverse 0..end + 1 {
+    invariant every other in at..is_above.size {
+      is_above[other] == lineage.is_at_or_below(end, other)
+    }
+
+    proof descent_comes_by_children(lineage, end, at)
+    is_above[at] = at == end or lineage.children[at].any(child => is_above[child])
+  }
+
+  is_above
 }
 
 // Returns the fewest steps from start down to each edition, or none where there's no way.

@@ -12,8 +12,9 @@ pub data Notice {
   summary: Text = "",
   marks: List<Mark>,
   workarounds: List<Workaround> = [],
-  // The editions where a person has checked the verdict. At those and their descendants, the notice
-  // is only flagged where an edition's own parents disagree.
+  // The editions where a person has checked the verdict. Each covers itself, and the descendants
+  // that have no other marks in their history and agree with it on whether the notice applies. A
+  // covered edition is only flagged if its own parents disagree.
   signed_off: List<Text> = [],
 }
 
@@ -152,7 +153,10 @@ pub spec fn is_true_of_notice(refusal: Refusal, lineage: Lineage, notice: Notice
 
 // Whether each track is what the rules make of its marks, and only the notice's is signed off.
 pub spec fn Entry.is_for(self, lineage: Lineage, policy: Policy) -> Bool {
-  if not follows_sign_offs(lineage, @notice.signed_off, @track.verdicts) { return false }
+  if not follows_sign_offs(lineage, @track.marks, @notice.signed_off, @track.verdicts) {
+    return false
+  }
+
   @track.is_for(lineage, @notice.marks, policy) and every index, workaround in @notice.workarounds {
     is_own_track(@own_tracks[index], lineage, workaround, policy)
   }

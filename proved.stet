@@ -31,8 +31,8 @@ pub proof fn a_mark_reaches_only_descendants(
 ) {
   require follows_rules(lineage, marks, policy, verdicts)
   require follows_rules(lineage, new_marks, policy, new_verdicts)
-  require follows_sign_offs(lineage, signed_off, verdicts)
-  require follows_sign_offs(lineage, signed_off, new_verdicts)
+  require follows_sign_offs(lineage, marks, signed_off, verdicts)
+  require follows_sign_offs(lineage, new_marks, signed_off, new_verdicts)
   require every other: Position { other == marked or marks.get(other) == new_marks.get(other) }
   require at < verdicts.size and not lineage.is_at_or_below(at, marked)
   claim verdicts[at] == new_verdicts[at]
@@ -161,8 +161,8 @@ pub proof fn names_and_order_decide_nothing(
 ) {
   require follows_rules(lineage, marks, policy, verdicts) and at < verdicts.size
   require follows_rules(other, other_marks, policy, others)
-  require follows_sign_offs(lineage, signed_off, verdicts)
-  require follows_sign_offs(other, other_signed_off, others)
+  require follows_sign_offs(lineage, marks, signed_off, verdicts)
+  require follows_sign_offs(other, other_marks, other_signed_off, others)
   require twins.size == verdicts.size and every twin in twins { twin < others.size }
   require every own, twin in twins {
     other.parents[twin] == lineage.parents[own].map(parent => twins[parent])
@@ -171,12 +171,16 @@ pub proof fn names_and_order_decide_nothing(
       and signed_off.has(lineage.names[own]) == other_signed_off.has(other.names[twin])
   }
 
-  // Under `latest_marks` it matters whether two lines share an ancestor, or each has its own.
-  require policy != :latest_marks or every own, twin in twins {
+  // To `latest_marks` and to a sign-off, it matters whether two lines share an ancestor, or each
+  // has its own.
+  spec goes_by_parents = policy != :latest_marks and signed_off.size + other_signed_off.size == 0
+
+  require goes_by_parents or every own, twin in twins {
     every earlier in 0..own { twins[earlier] != twin }
   }
 
   claim verdicts[at] == others[twins[at]]
+
   decreases at
 
   prove every parent in lineage.parents[at] { verdicts[parent] == others[twins[parent]] } by {
@@ -191,7 +195,11 @@ pub proof fn names_and_order_decide_nothing(
   }
 
   prove same_but_for_sign_off(verdicts[at], others[twins[at]])
-  twins_are_covered_alike(lineage, signed_off, other, other_signed_off, twins, at)
+  if not goes_by_parents {
+    twins_are_covered_alike(
+      lineage, marks, signed_off, verdicts, other, other_marks, other_signed_off, others, twins, at,
+    )
+  }
 }
 
 // No problem comes from nowhere. If the marks were accepted, then wherever it applies it has come
@@ -298,7 +306,7 @@ pub proof fn no_merge_loses_a_mark(
   at: Position,
 ) {
   require follows_rules(lineage, marks, :latest_marks, verdicts) and at < verdicts.size
-  require follows_sign_offs(lineage, signed_off, verdicts)
+  require follows_sign_offs(lineage, marks, signed_off, verdicts)
   require marks.has(marked) and lineage.is_at_or_below(at, marked)
   require every between, mark in marks {
     if lineage.is_at_or_below(between, marked) and lineage.is_at_or_below(at, between) {
@@ -309,7 +317,7 @@ pub proof fn no_merge_loses_a_mark(
   claim if marks[marked] is :fixed(_) {
     verdicts[at].status == :fixed
       or (verdicts[at].contested
-        and (verdicts[at].is_flagged() or is_covered(lineage, signed_off, at)))
+        and (verdicts[at].is_flagged() or is_covered(lineage, marks, signed_off, verdicts, at)))
   } else {
     verdicts[at].status == :applies
   }
@@ -378,8 +386,8 @@ pub proof fn a_sign_off_reaches_only_descendants(
 ) {
   require follows_rules(lineage, marks, policy, verdicts) and at < verdicts.size
   require follows_rules(lineage, marks, policy, new_verdicts)
-  require follows_sign_offs(lineage, signed_off, verdicts)
-  require follows_sign_offs(lineage, new_signed_off, new_verdicts)
+  require follows_sign_offs(lineage, marks, signed_off, verdicts)
+  require follows_sign_offs(lineage, marks, new_signed_off, new_verdicts)
   require every above, name in lineage.names {
     if lineage.is_at_or_below(at, above) { signed_off.has(name) == new_signed_off.has(name) }
   }
@@ -389,7 +397,7 @@ pub proof fn a_sign_off_reaches_only_descendants(
   a_sign_off_changes_no_status(lineage, marks, policy, verdicts, new_verdicts, at)
 }
 
-// Nobody is asked again about a notice that's signed off, unless the edition's own parents
+// Nobody is asked again about an edition that a sign-off covers, unless its own parents
 // disagree. No other flag is lost, on the notice or on a workaround that has marks.
 pub proof fn a_sign_off_hides_only_what_it_covers(
   lineage: Lineage,
@@ -402,7 +410,9 @@ pub proof fn a_sign_off_hides_only_what_it_covers(
   spec verdict = entry.track.verdicts[at]
 
   claim verdict.is_flagged()
-    == if is_covered(lineage, entry.notice.signed_off, at) {
+    == if is_covered(
+      lineage, entry.track.marks, entry.notice.signed_off, entry.track.verdicts, at,
+    ) {
       verdict.parents_disagree
     } else {
       needs_a_look(verdict, policy)

@@ -40,7 +40,7 @@ pub data Verdict {
   contested: Bool = false,
   // The policy was `latest_marks`, which `is_flagged` has to know.
   by_latest_marks: Bool = false,
-  // It would be flagged, but for a sign-off on this edition or an ancestor.
+  // It would be flagged, but for a sign-off that covers this edition.
   signed_off: Bool = false,
 }
 

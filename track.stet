@@ -28,7 +28,10 @@ pub type Track {
 pub fn Track.new(lineage: Lineage, marks: [Mark], policy: Policy, signed_off: [Text]) -> Track
     fails Fault {
   claim if succeeds { result.is_for(lineage, marks, policy) }
-  claim if succeeds { follows_sign_offs(lineage, signed_off, result.verdicts) }
+  claim if succeeds {
+    follows_sign_offs(lineage, result.marks, signed_off, result.verdicts)
+  }
+
   claim if succeeds { are_sound(lineage, marks) }
   claim if succeeds {
     every name in signed_off { lineage.names.has(name) }
@@ -49,7 +52,7 @@ pub fn Track.new(lineage: Lineage, marks: [Mark], policy: Policy, signed_off: [T
   if marks.any(mark => mark is :carried_over(_, _)) { origin.check_sources(lineage, marks) }
   var verdicts = spread(lineage, placed, policy)
   spec unsigned = verdicts
-  sign_offs.lift_flags(lineage, checked, edit verdicts)
+  sign_offs.lift_flags(lineage, placed, checked, edit verdicts)
   proof rules_ignore_sign_offs(lineage, placed, policy, unsigned, verdicts)
   packed = verdicts.map(verdict => Packed(verdict))
   track = Track { marks: placed, verdicts: proof_only(verdicts), packed }

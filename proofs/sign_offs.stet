@@ -1,39 +1,26 @@
-// How to tell from an edition's parents whether a sign-off covers it.
+// What decides whether a sign-off covers an edition.
 part of sign_offs
-
-proof fn cover_comes_by_parents(lineage: Lineage, signed_off: [Text], at: Position) {
-  require at < lineage.names.size
-  claim is_covered(lineage, signed_off, at)
-    == (signed_off.has(lineage.names[at])
-      or any parent in lineage.parents[at] { is_covered(lineage, signed_off, parent) })
-}
 
 pub proof fn twins_are_covered_alike(
   lineage: Lineage,
+  marks: Map<Position, Mark>,
   signed_off: [Text],
+  verdicts: [Verdict],
   other: Lineage,
+  other_marks: Map<Position, Mark>,
   other_signed_off: [Text],
+  others: [Verdict],
   twins: [Position],
   at: Position,
 ) {
-  require twins.size == lineage.names.size and at < twins.size
-  require every twin in twins { twin < other.names.size }
+  require are_twins(lineage, other, twins) and at < twins.size
+  require verdicts.size == twins.size and others.size == other.names.size
   require every own, twin in twins {
-    other.parents[twin] == lineage.parents[own].map(parent => twins[parent])
+    marks.has(own) == other_marks.has(twin)
       and signed_off.has(lineage.names[own]) == other_signed_off.has(other.names[twin])
   }
 
-  claim is_covered(lineage, signed_off, at) == is_covered(other, other_signed_off, twins[at])
-  decreases at
-
-  prove every parent in lineage.parents[at] {
-    is_covered(lineage, signed_off, parent) == is_covered(other, other_signed_off, twins[parent])
-  } by {
-    twins_are_covered_alike(lineage, signed_off, other, other_signed_off, twins, parent)
-  }
-
-  cover_comes_by_parents(lineage, signed_off, at)
-
-  // The same goes for its twin, whose parents are the twins of its own.
-  cover_comes_by_parents(other, other_signed_off, twins[at])
+  require every own in 0..at + 1 { verdicts[own].status == others[twins[own]].status }
+  claim is_covered(lineage, marks, signed_off, verdicts, at)
+    == is_covered(other, other_marks, other_signed_off, others, twins[at])
 }

@@ -120,9 +120,15 @@ test "a sign-off at an unknown edition is refused, as a fix there is" {
   )
 }
 
-test "an edition whose parents disagree stays flagged, at or below a sign-off" {
-  catalog = Catalog(releases(), [copied_leak([each("1.0", "2.0", "3.0")])], each(Policy.all))
+test "an edition whose parents disagree stays flagged, even if it's the one that's signed off" {
+  catalog = Catalog(releases(), [copied_leak(["3.0"])], each(Policy.all))
   expect flagged_editions(catalog) == ["3.0"]
+  expect not catalog.verdict("3.0", "leak").signed_off
+}
+
+test "a sign-off from before the marks that are in dispute lifts no flag" {
+  catalog = Catalog(releases(), [copied_leak([each("1.0", "2.0")])], each(Policy.all))
+  expect flagged_editions(catalog) == ["3.0", "3.1", "3.2", "3.0a"]
   expect not catalog.verdict("3.0", "leak").signed_off
 }
 
@@ -188,4 +194,17 @@ test "a sign-off on a merge covers its descendants, and one on a branch covers a
   editions = releases() + [Edition { name: "5.0", parents: ["3.0a", "3.2"] }]
   expect flagged_editions(Catalog(editions, [leak()], :any_parent)) == ["3.0", "3.0a"]
   expect flagged_editions(Catalog(editions, [leak(["3.0"])], :any_parent)) == ["3.0"]
+}
+
+test "a workaround's marks don't end a sign-off" {
+  workarounds = [Workaround { id: "clamp", marks: [:introduced("3.2")] }]
+  catalog = Catalog(releases(), [Notice { ..leak(), workarounds }], :any_parent)
+  expect flagged_editions(catalog) == ["3.0", "3.0a"]
+}
+
+test "a carry-over ends a sign-off below its target, and not below its source" {
+  catalog = Catalog(rejoined(), [leak_with(:carried_over("1.3", "2.0"))], :fix_wins)
+  expect judged(catalog, ["3.2", "4.0", "4.1"]) == "fixed fixed! fixed!"
+  from_below = Catalog(releases(), [leak_with(:carried_over("1.3", "3.2"))], :any_parent)
+  expect flagged_editions(from_below) == ["3.0", "3.0a"]
 }

@@ -191,14 +191,28 @@ fn World.verdict(self, marks: [Mark], at: Int, policy: Policy) -> Verdict {
   }
 }
 
-// A sign-off here or on an ancestor lifts a notice's flag, unless the edition's parents disagree.
+// The marks on an edition and on its ancestors.
+fn World.history(self, marks: [Mark], at: Int) -> List<Mark> {
+  names = @order.filter(other => other == at or @descends(at, other)).map(other => @names[other])
+  marks.filter(mark => names.has(edition_of(mark)))
+}
+
+fn World.covers(self, marks: [Mark], checked: Int, at: Int, policy: Policy) -> Bool {
+  if at == checked { return true }
+  seen = @history(marks, checked)
+  @descends(at, checked)
+    and @history(marks, at).all(mark => seen.has(mark))
+    and @applies(marks, at, policy) == @applies(marks, checked, policy)
+}
+
+// A sign-off that covers an edition lifts a notice's flag, unless the edition's parents disagree.
 pub fn World.notice_verdict(self, notice: Notice, at: Int, policy: Policy) -> Verdict {
   verdict = @verdict(notice.marks, at, policy)
-  is_reached = @order.any(other => {
-    notice.signed_off.has(@names[other]) and (other == at or @descends(at, other))
+  is_covered = @order.any(other => {
+    notice.signed_off.has(@names[other]) and @covers(notice.marks, other, at, policy)
   })
 
-  signed_off = is_reached and needs_a_look(verdict, policy) and not verdict.parents_disagree
+  signed_off = is_covered and needs_a_look(verdict, policy) and not verdict.parents_disagree
   Verdict { ..verdict, signed_off }
 }
 
