@@ -61,8 +61,11 @@ fn covered(
     is_reached == any start in checked { covers(lineage, marks, verdicts, start, at) }
   }
 
+  // One sign-off that covers another covers all that the other does, so the oldest go first.
+  starts = checked.sorted()
   var found = List.filled(verdicts.size, false)
-  for start in checked {
+  for start in starts {
+    if found[start] { continue }
     has_unseen_mark = below_unseen_marks(lineage, marks, start)
     applies = verdicts[start].applies()
     for at, is_below in descent.at_or_below(lineage, [start]) {

@@ -1,4 +1,5 @@
-// Signs off each of 1,000 notices in a lineage of 100,000 editions, under every policy.
+// Signs off each of 1,000 notices in a lineage of 100,000 editions, under every policy. Then it
+// signs off one notice at every edition.
 import editions { Catalog, Edition, Notice, Policy }
 
 const size = 100_000
@@ -24,8 +25,22 @@ fn notice(number: Int) -> Notice {
   }
 }
 
+// The oldest sign-off covers the rest, so they should cost next to nothing, in any order.
+fn sign_off_everywhere(declared: [Edition]) {
+  signed_off = List.filled_by(size, at => "e{at}").reversed()
+  start = Clock.monotonic()
+  catalog = Catalog(declared, [Notice { ..notice(0), signed_off }], :any_parent)
+  time = Clock.monotonic() - start
+  Console.print("{size} sign-offs on one notice, in {time}")
+  if not catalog.verdict("e{size - 1}", "0").signed_off { panic("the end should be signed off") }
+  if time > 20s {
+    panic("that took too long, even for a slow and busy machine")
+  }
+}
+
 fn main() {
   declared = lineage()
+  sign_off_everywhere(declared)
   notices = List.filled_by(notice_count, notice)
   for policy in Policy.all {
     start = Clock.monotonic()
