@@ -3,13 +3,13 @@
 import ./descent { are_fewest_steps }
 import ./entry { Entry }
 import ./faults { are_sound, has_origin, is_introduced_below, is_on, is_true_of }
-import ./lineage { Lineage, Position }
+import ./lineage { Lineage, Position, descent_is_transitive }
 import ./origin { origin_passes_on }
 import ./rules {
   Mark, Policy, Verdict, follows_rules, same_but_for_sign_off, status_comes_from_parents,
   verdict_shows_what_stands,
 }
-import ./sign_offs { follows_sign_offs, is_covered, twins_are_covered_alike }
+import ./sign_offs { covers, follows_sign_offs, is_covered, twins_are_covered_alike }
 import ./standing {
   only_ancestors_marks_count, some_successor_stands, standing_at, twins_have_the_same_standing,
 }
@@ -38,13 +38,24 @@ pub proof fn a_mark_reaches_only_descendants(
   claim verdicts[at] == new_verdicts[at]
   decreases at
 
-  prove every parent in lineage.parents[at] { verdicts[parent] == new_verdicts[parent] } by {
+  prove every above in 0..at {
+    if lineage.is_at_or_below(at, above) { verdicts[above] == new_verdicts[above] }
+  } by {
+    if lineage.is_at_or_below(above, marked) { descent_is_transitive(lineage, at, above, marked) }
     a_mark_reaches_only_descendants(
-      lineage, policy, marks, verdicts, new_marks, new_verdicts, signed_off, marked, parent,
+      lineage, policy, marks, verdicts, new_marks, new_verdicts, signed_off, marked, above,
     )
   }
 
+  prove every parent in lineage.parents[at] { lineage.is_at_or_below(parent, parent) }
+  prove every parent in lineage.parents[at] { verdicts[parent] == new_verdicts[parent] }
+
   only_ancestors_marks_count(lineage, marks, new_marks, at)
+  prove same_but_for_sign_off(verdicts[at], new_verdicts[at])
+  prove every start in 0..verdicts.size {
+    covers(lineage, marks, verdicts, start, at)
+      == covers(lineage, new_marks, new_verdicts, start, at)
+  }
 }
 
 // Whether a line of descent with no fix on it leads here from a place where the problem began.
@@ -183,10 +194,10 @@ pub proof fn names_and_order_decide_nothing(
 
   decreases at
 
-  prove every parent in lineage.parents[at] { verdicts[parent] == others[twins[parent]] } by {
+  prove every earlier in 0..at { verdicts[earlier] == others[twins[earlier]] } by {
     names_and_order_decide_nothing(
       policy, lineage, marks, signed_off, verdicts, other, other_marks, other_signed_off, others,
-      twins, parent,
+      twins, earlier,
     )
   }
 
@@ -394,7 +405,11 @@ pub proof fn a_sign_off_reaches_only_descendants(
 
   claim verdicts[at] == new_verdicts[at]
 
-  a_sign_off_changes_no_status(lineage, marks, policy, verdicts, new_verdicts, at)
+  prove every other, verdict in verdicts {
+    same_but_for_sign_off(verdict, new_verdicts[other])
+  } by {
+    a_sign_off_changes_no_status(lineage, marks, policy, verdicts, new_verdicts, other)
+  }
 }
 
 // Nobody is asked again about an edition that a sign-off covers, unless its own parents

@@ -2,7 +2,9 @@
 part proofs/sign_offs
 
 import ./descent
-import ./lineage { Lineage, Position, are_twins }
+import ./lineage {
+  Lineage, Position, are_twins, descent_is_transitive, twins_have_the_same_ancestors,
+}
 import ./refusal { Fault }
 import ./rules { Mark, Verdict }
 
@@ -64,11 +66,29 @@ fn covered(
   // One sign-off that covers another covers all that the other does, so the oldest go first.
   starts = checked.sorted()
   var found = List.filled(verdicts.size, false)
-  for start in starts {
+  for done, start in starts {
+    invariant found.size == verdicts.size and every at, is_found in found {
+      is_found == any earlier in starts[..done] { covers(lineage, marks, verdicts, earlier, at) }
+    }
+
+    prove every earlier in starts[..done], at in 0..found.size {
+      if covers(lineage, marks, verdicts, earlier, start)
+          and covers(lineage, marks, verdicts, start, at) {
+        covers(lineage, marks, verdicts, earlier, at)
+      }
+    } by {
+      cover_is_transitive(lineage, marks, verdicts, earlier, start, at)
+    }
+
     if found[start] { continue }
+    spec before = found
     has_unseen_mark = below_unseen_marks(lineage, marks, start)
     applies = verdicts[start].applies()
     for at, is_below in descent.at_or_below(lineage, [start]) {
+      invariant found.size == before.size and every other, was in before {
+        found[other] == (was or (other < at and covers(lineage, marks, verdicts, start, other)))
+      }
+
       if is_below and not has_unseen_mark[at] and verdicts[at].applies() == applies {
         found[at] = true
       }
