@@ -6,8 +6,8 @@ import ./faults { are_sound, has_origin, is_introduced_below, is_on, is_true_of 
 import ./lineage { Lineage, Position, descent_is_transitive }
 import ./origin { origin_passes_on }
 import ./rules {
-  Mark, Policy, Verdict, follows_rules, same_but_for_sign_off, status_comes_from_parents,
-  verdict_shows_what_stands,
+  Mark, Policy, Verdict, follows_rules, same_but_for_sign_off, some_parent_is_alike,
+  status_comes_from_parents, verdict_shows_what_stands,
 }
 import ./sign_offs { covers, follows_sign_offs, is_covered, twins_are_covered_alike }
 import ./standing {
@@ -335,6 +335,29 @@ pub proof fn no_merge_loses_a_mark(
 
   some_successor_stands(lineage, marks, marked, at)
   the_standing_marks_decide(lineage, marks, verdicts, at)
+}
+
+// Under any policy, a problem that all of a merge's parents have doesn't just vanish there. Someone
+// marked the merge, or is asked to look, or has signed it off.
+pub proof fn no_merge_clears_a_problem_silently(
+  lineage: Lineage,
+  policy: Policy,
+  marks: Map<Position, Mark>,
+  signed_off: [Text],
+  verdicts: [Verdict],
+  at: Position,
+) {
+  require follows_rules(lineage, marks, policy, verdicts) and at < verdicts.size
+  require follows_sign_offs(lineage, marks, signed_off, verdicts)
+  require lineage.parents[at].size > 0
+  require every parent in lineage.parents[at] { verdicts[parent].status == :applies }
+  claim verdicts[at].status == :applies
+    or marks.has(at)
+    or verdicts[at].is_flagged()
+    or is_covered(lineage, marks, signed_off, verdicts, at)
+
+  status_comes_from_parents(lineage, marks, verdicts, at)
+  if verdicts[at].status == :absent { some_parent_is_alike(lineage, marks, verdicts, at) }
 }
 
 // Whatever is signed off, the same marks give the same status, and say the same of the parents, of
