@@ -32,6 +32,8 @@ None.
 17. A program that imports the package can be proved and released.
 18. A sign-off never lifts a flag at an edition that has a mark in its history that the signed-off
     edition lacks, or where the notice applies at just one of the two.
+19. Under `latest_marks`, a notice that applies to all of a merge's parents is never cleared there
+    without a mark on that merge, a flag or a sign-off.
 
 ## Other rules
 - "Carried over" means that the problem was copied into an edition from another one, as by a
@@ -49,9 +51,10 @@ None.
   first began after it.
 - Under `latest_marks`, a carry-over is a mark on its target, and its source plays no part. The
   standing marks decide even where the parents agree, so a merge of two affected parents is fixed,
-  with no flag, if each brings the fix that the other lacks.
+  with `fix_in_doubt`, if each brings the fix that the other lacks.
 - Under `latest_marks`, a verdict is flagged exactly when its parents disagree, or it's contested
-  and not signed off. `is_flagged()` and a report's flags agree on that.
+  or has `fix_in_doubt` and isn't signed off. `is_flagged()` and a report's flags agree on that.
+- `nearest_free` offers an edition whose fix is in doubt like any other, and doesn't say so.
 - A sign-off compares a descendant with its own edition, and not with those between them. So it can
   cover an edition below one that it doesn't cover, and `fixed` and `absent` count as the same.
 - A verdict says `signed_off` only where a sign-off lifted its flag. So one that has no flag to lift

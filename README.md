@@ -125,12 +125,26 @@ source plays no part.
 | Nothing | `:absent` |
 
 That holds even where the parents agree, so a merge is fixed if each parent brings the fix that the
-other lacks. A workaround's marks follow the same rules, so a contested one is offered, with a flag.
+other lacks.
 
-A verdict is flagged exactly when its parents disagree, or it's `contested`, which the history can't
-settle, and isn't signed off. `depends_on_policy` keeps its meaning, but doesn't call for a look.
-The verdict's field `by_latest_marks` tells `is_flagged()` so, and is true of every verdict under
-this policy.
+**But the problem may have survived such a merge.** When two lines each merge the other and are then
+merged again, git can keep it with no conflict, and the marks can't tell. So a fixed verdict on an
+edition with no mark of its own has `fix_in_doubt` if the notice applies to all its parents, or if
+any parent's verdict has `fix_in_doubt`. It isn't `contested`, its explanation reads as any fix's
+does, and `nearest_free` still offers the edition. To answer the flag, look for the problem in the
+flagged edition, starting with the merge itself:
+
+- If it's gone, mark that edition `fixed`, or [sign it off](#signing-off-a-notice). The mark ends the
+  doubt. A sign-off only lifts the flag where it covers, and the verdicts keep `fix_in_doubt`.
+- If it's still there, mark that edition `reintroduced`.
+
+A workaround's marks follow the same rules. So a contested one is offered, with a flag, and one with
+`fix_in_doubt` is flagged and not offered. Only a mark of its own answers a workaround's flag.
+
+A verdict is flagged exactly when its parents disagree, or the history can't settle it and it isn't
+signed off. That's when it's `contested` or has `fix_in_doubt`. `depends_on_policy` keeps its
+meaning, but doesn't call for a look. The verdict's field `by_latest_marks` tells `is_flagged()` so,
+and is true of every verdict under this policy.
 
 The deciding path starts at a standing mark that has the edition's status, so the path of a fix may
 pass editions where the notice still applied. A contested explanation lists the editions of all the
@@ -159,8 +173,9 @@ with the verdict. Each sign-off is judged alone, and one that covers an edition 
 **An edition whose own parents disagree stays flagged,** even if it's covered. So each such merge
 still shows in its own report, and the editions below it are covered as usual.
 
-- A sign-off isn't a mark. The verdict keeps its status, `depends_on_policy` and `contested`, and
-  its explanation reads as before. Its field `signed_off` is true just where a flag was lifted.
+- A sign-off isn't a mark. The verdict keeps its status, `depends_on_policy`, `contested` and
+  `fix_in_doubt`, and its explanation reads as before. Its field `signed_off` is true just where a
+  flag was lifted.
 - It covers that notice alone. A workaround with marks keeps its own flags, and one without has the
   notice's verdict.
 - The list may be in any order, repeat an edition, or name one where nothing is flagged. A name that

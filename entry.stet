@@ -220,6 +220,9 @@ pub spec fn Entry.due_flags(self, at: Position) -> [Flag] {
 
 pub spec fn is_in_doubt(verdict: Verdict) -> Bool {
   if verdict.signed_off { return verdict.parents_disagree }
-  if verdict.by_latest_marks { return verdict.parents_disagree or verdict.contested }
+  if verdict.by_latest_marks {
+    return verdict.parents_disagree or verdict.contested or verdict.fix_in_doubt
+  }
+
   verdict.parents_disagree or verdict.depends_on_policy
 }

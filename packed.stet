@@ -8,6 +8,7 @@ const depends_on_policy: u8 = 8
 const contested: u8 = 16
 const by_latest_marks: u8 = 32
 const signed_off: u8 = 64
+const fix_in_doubt: u8 = 128
 
 pub type Packed { bits: u8 }
 
@@ -21,6 +22,7 @@ pub fn Packed.new(verdict: Verdict) -> Packed {
     | bit_if(verdict.contested, contested)
     | bit_if(verdict.by_latest_marks, by_latest_marks)
     | bit_if(verdict.signed_off, signed_off)
+    | bit_if(verdict.fix_in_doubt, fix_in_doubt)
   Packed { bits }
 }
 
@@ -32,6 +34,7 @@ pub fn Packed.unpack(self) -> Verdict {
     contested: @has(contested),
     by_latest_marks: @has(by_latest_marks),
     signed_off: @has(signed_off),
+    fix_in_doubt: @has(fix_in_doubt),
   }
 }
 

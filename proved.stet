@@ -493,7 +493,11 @@ spec fn is_in_history(lineage: Lineage, mark: Mark, at: Int) -> Bool {
 
 spec fn needs_a_look(verdict: Verdict, policy: Policy) -> Bool {
   verdict.parents_disagree
-    or if policy == :latest_marks { verdict.contested } else { verdict.depends_on_policy }
+    or if policy == :latest_marks {
+      verdict.contested or verdict.fix_in_doubt
+    } else {
+      verdict.depends_on_policy
+    }
 }
 
 // Whether a line of descent of exactly this many steps leads from start down to an edition.

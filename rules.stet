@@ -38,6 +38,9 @@ pub data Verdict {
   depends_on_policy: Bool,
   // A mark of the problem and a fix both stand, so it applies. Only `latest_marks` sets this.
   contested: Bool = false,
+  // It's fixed, but by way of a merge whose parents were all affected, here or further up, so the
+  // problem may have survived. Only `latest_marks` sets this.
+  fix_in_doubt: Bool = false,
   // The policy was `latest_marks`, which `is_flagged` has to know.
   by_latest_marks: Bool = false,
   // It would be flagged, but for a sign-off that covers this edition.
@@ -49,7 +52,7 @@ pub fn Verdict.applies(self) -> Bool { @status == :applies }
 // Whether a person should take a look, whichever way it came out. An edition whose own parents
 // disagree is always flagged, even where the notice is signed off.
 pub fn Verdict.is_flagged(self) -> Bool {
-  is_unsettled = if @by_latest_marks { @contested } else { @depends_on_policy }
+  is_unsettled = if @by_latest_marks { @contested or @fix_in_doubt } else { @depends_on_policy }
   @parents_disagree or (is_unsettled and not @signed_off)
 }
 
@@ -130,7 +133,11 @@ fn judge(
 
   depends_on_policy = parents_disagree or parents.any(parent => verdicts[parent].depends_on_policy)
   contested = by_latest_marks and standing.has_problem and standing.has_fix
-  Verdict { status, parents_disagree, depends_on_policy, contested, by_latest_marks }
+  applies_to_all = applies_to_some and not parents_disagree
+  fix_in_doubt = by_latest_marks
+    and status == :fixed
+    and (applies_to_all or parents.any(parent => verdicts[parent].fix_in_doubt))
+  Verdict { status, parents_disagree, depends_on_policy, contested, fix_in_doubt, by_latest_marks }
 }
 
 // The rules as claims state them. They share no helper with the code above.
@@ -168,6 +175,8 @@ pub spec fn is_right(
   some_fixed = any parent in parents { verdicts[parent].status == :fixed }
   some_absent = any parent in parents { verdicts[parent].status == :absent }
   some_depend = any parent in parents { verdicts[parent].depends_on_policy }
+  some_in_doubt = any parent in parents { verdicts[parent].fix_in_doubt }
+  all_apply = every parent in parents { verdicts[parent].status == :applies }
   disagree = some_apply and (some_fixed or some_absent)
 
   if verdict.parents_disagree != disagree { return false }
@@ -175,6 +184,11 @@ pub spec fn is_right(
   if verdict.by_latest_marks != (policy == :latest_marks) { return false }
   if verdict.contested
       != (policy == :latest_marks and mark is none and standing.has_problem and standing.has_fix) {
+    return false
+  }
+
+  inherits_a_fix = policy == :latest_marks and mark is none and verdict.status == :fixed
+  if verdict.fix_in_doubt != (inherits_a_fix and ((some_apply and all_apply) or some_in_doubt)) {
     return false
   }
 

@@ -166,5 +166,9 @@ spec fn applies_at(verdicts: [Verdict], at: Int) -> Bool {
 
 spec fn has_flag_to_lift(verdict: Verdict) -> Bool {
   if verdict.parents_disagree { return false }
-  if verdict.by_latest_marks { verdict.contested } else { verdict.depends_on_policy }
+  if verdict.by_latest_marks {
+    verdict.contested or verdict.fix_in_doubt
+  } else {
+    verdict.depends_on_policy
+  }
 }

@@ -1,5 +1,5 @@
 // A merge that `latest_marks` calls fixed though all its parents are affected.
-import editions { Catalog, Edition, Flag, FreeEdition, Mark, Notice }
+import editions { Catalog, Edition, Flag, FreeEdition, Mark, Notice, Workaround }
 
 // r ── a ── a2    x is from a and b2, and y is from b and a2.
 // └─── b ── b2    z is from x and y, and then come z2 and z3.
@@ -41,7 +41,7 @@ test "a merge that's fixed though all its parents are affected is flagged, and s
 
   name = each("z", "z2", "z3")
   verdict = catalog.verdict(name, "leak")
-  expect verdict.status == :fixed and not verdict.contested
+  expect verdict.status == :fixed and verdict.fix_in_doubt and not verdict.contested
   expect catalog.report(name).flags == [Flag { notice: "leak", verdict }]
 }
 
@@ -64,4 +64,23 @@ test "a mark settles the doubt, from its edition on" {
   back = with_leak([:reintroduced("z")])
   expect flagged(back).is_empty()
   expect back.verdict(each("z", "z2", "z3"), "leak").applies()
+}
+
+test "a sign-off doesn't end the doubt, so a merge that it doesn't cover is flagged" {
+  editions = criss_cross()
+    + [Edition { name: "c", parents: ["a2"] }, Edition { name: "w", parents: ["c", "z3"] }]
+  leak = Notice { id: "leak", marks: crossed_marks() + [Mark.fixed("c")], signed_off: ["z"] }
+  catalog = Catalog(editions, [leak], :latest_marks)
+  expect catalog.verdict("z3", "leak").fix_in_doubt and catalog.verdict("z3", "leak").signed_off
+  expect catalog.verdict("w", "leak").fix_in_doubt and catalog.verdict("w", "leak").is_flagged()
+}
+
+test "a workaround that stops working at such a merge isn't offered, and is flagged" {
+  workarounds = [Workaround { id: "clamp", marks: crossed_marks() }]
+  leak = Notice { id: "leak", marks: [:introduced("r")], workarounds, signed_off: ["z"] }
+  catalog = Catalog(criss_cross(), [leak], :latest_marks)
+  verdict = catalog.explain_workaround("z2", "leak", "clamp").verdict
+  expect verdict.status == :fixed and verdict.fix_in_doubt
+  expect catalog.report("z2").affecting[0].workarounds.is_empty()
+  expect catalog.report("z2").flags == [Flag { notice: "leak", workaround: "clamp", verdict }]
 }

@@ -36,6 +36,7 @@ fn words(verdict: Verdict) -> Text {
   if verdict.parents_disagree { text.add(", disagree") }
   if verdict.depends_on_policy { text.add(", depends") }
   if verdict.contested { text.add(", contested") }
+  if verdict.fix_in_doubt { text.add(", in doubt") }
   if verdict.is_flagged() { text.add(": flagged") }
   text
 }
@@ -110,7 +111,7 @@ test "a merge is fixed if each parent brings the fix that the other lacks" {
   catalog = with_leak(marks, editions: editions)
   expect judged(catalog, each("x", "y")) == "applies, disagree, depends, contested: flagged"
   expect why(catalog, "x") == "introduced at a -> x (parents disagree); but fixed at b2"
-  expect judged(catalog, "z") == "fixed, depends"
+  expect judged(catalog, "z") == "fixed, depends, in doubt: flagged"
   expect why(catalog, "z") == "fixed at b2 -> x (parents disagree) -> z"
 }
 

@@ -177,6 +177,12 @@ fn World.disagree(self, marks: [Mark], at: Int, policy: Policy) -> Bool {
   0 < @parents[at].count(parent => @applies(marks, parent, policy)) < @parents[at].size
 }
 
+fn World.doubts_fix(self, marks: [Mark], at: Int) -> Bool {
+  if @mark(marks, at) is not none or @status(marks, at, :latest_marks) != :fixed { return false }
+  @parents[at].all(parent => @applies(marks, parent, :latest_marks))
+    or @parents[at].any(parent => @doubts_fix(marks, parent))
+}
+
 fn World.verdict(self, marks: [Mark], at: Int, policy: Policy) -> Verdict {
   Verdict {
     status: @status(marks, at, policy),
@@ -187,6 +193,7 @@ fn World.verdict(self, marks: [Mark], at: Int, policy: Policy) -> Verdict {
     contested: policy == :latest_marks
       and @standing(marks, at, :applies).size > 0
       and @standing(marks, at, :fixed).size > 0,
+    fix_in_doubt: policy == :latest_marks and @doubts_fix(marks, at),
     by_latest_marks: policy == :latest_marks,
   }
 }
@@ -218,7 +225,11 @@ pub fn World.notice_verdict(self, notice: Notice, at: Int, policy: Policy) -> Ve
 
 fn needs_a_look(verdict: Verdict, policy: Policy) -> Bool {
   verdict.parents_disagree
-    or if policy == :latest_marks { verdict.contested } else { verdict.depends_on_policy }
+    or if policy == :latest_marks {
+      verdict.contested or verdict.fix_in_doubt
+    } else {
+      verdict.depends_on_policy
+    }
 }
 
 pub fn World.report(self, at: Int, policy: Policy) -> Report {
