@@ -1,6 +1,6 @@
 // Compares each whole answer, in its order, with the model's.
 import editions { Catalog, Notice, Policy }
-import ./worlds { World, random_world }
+import ./worlds { World, crossed_world, random_world }
 
 test "editions are listed as they were declared, with parents moved ahead" (seed: u64) {
   world = random_world(seed)
@@ -15,6 +15,17 @@ test "verdicts and reports match the model" (seed: u64, policy: Policy) {
     for notice in world.notices {
       expect catalog.verdict(name, notice.id) == world.notice_verdict(notice, at, policy)
     }
+  }
+}
+
+test "they match below a criss-cross merge too, where a fix is in doubt" (seed: u64) {
+  world = crossed_world(seed)
+  catalog = world.catalog(:latest_marks)
+  expect catalog.verdict("6", "leak").fix_in_doubt
+  for at, name in world.names {
+    expect catalog.report(name) == world.report(at, :latest_marks)
+    expect catalog.explain(name, "leak")
+      == world.explain_notice(world.notices[0], at, :latest_marks)
   }
 }
 

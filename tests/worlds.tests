@@ -49,6 +49,34 @@ pub fn random_world(seed: u64, is_renamed: Bool = false) -> World {
   world
 }
 
+// A world that starts with a criss-cross merge, which `random_world` hardly ever draws. Editions 0
+// and 1 have the problem, 2 and 3 fix it, and 4 and 5 each merge one's problem with the other's
+// fix.
+pub fn crossed_world(seed: u64) -> World {
+  var rng = random.new(seed)
+  var parents: List<List<Int>> = [[], [], [0], [1], [0, 3], [1, 2], [4, 5]]
+  var marks: List<Mark> = [:introduced("0"), :introduced("1"), :fixed("2"), :fixed("3")]
+  for at in 7..12 {
+    parents.push([at - 1 - rng.below(2)] + List.filled_by(rng.below(2), _ => rng.below(at)))
+    if rng.below(2) == 0 { parents[at].reverse() }
+    if rng.below(5) == 0 {
+      marks.push([Mark.fixed("{at}"), :reintroduced("{at}")][rng.below(2)])
+    }
+  }
+
+  names = List.filled_by(parents.size, at => "{at}")
+  var order = List.filled_by(parents.size, at => at)
+  rng.shuffle(edit order)
+  signed_off = List.filled_by(rng.below(3), _ => names[4 + rng.below(names.size - 4)])
+  workarounds = [Workaround { id: "tape", marks }]
+  notices = [
+    Notice { id: "leak", marks, signed_off },
+    Notice { id: "rust", marks: marks[..2], workarounds, signed_off },
+  ]
+
+  World { parents, names, order, notices }
+}
+
 // An edition may get several marks that agree, and a copy may come from any other edition that has
 // the problem, even one that only has it by another copy or under one policy.
 fn World.random_marks(self, edit rng: random.Rng) -> List<Mark> {
