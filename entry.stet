@@ -201,6 +201,16 @@ pub proof fn Entry.advice_is_due_where_it_works(self, index: Size, at: Position)
   require index < @own_tracks.size and at < @track.verdicts.size
   claim ((@own_tracks[index] else @track).verdicts[at].status == :applies)
     == any advice in @due_advice(at) { advice.workaround == @notice.workarounds[index].id }
+
+  // Naming the index that the filter keeps spares a long search, which a caller's proof won't make.
+  spec indexes = range_list(0, @own_tracks.size)
+  spec kept =
+    indexes.filter(other => (@own_tracks[other] else @track).verdicts[at].status == :applies)
+  prove indexes[index] == index
+  prove kept.has(index) == ((@own_tracks[index] else @track).verdicts[at].status == :applies)
+  if kept.find(index) is some(place) {
+    prove @due_advice(at)[place].workaround == @notice.workarounds[index].id
+  }
 }
 
 // The notice's flag and then, if it applies, those of the workarounds that have marks.

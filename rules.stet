@@ -79,6 +79,18 @@ pub fn spread(lineage: Lineage, marks: Map<Position, Mark>, policy: Policy) -> L
   var verdicts = List<Verdict>()
   verdicts.reserve(lineage.parents.size)
   for at, parents in lineage.parents {
+    // Said here, since finding it takes a long search.
+    invariant verdicts.size == at and every done, verdict in verdicts {
+      is_right(
+        verdict,
+        marks.get(done),
+        lineage.parents[done],
+        verdicts,
+        policy,
+        standing_at(lineage, marks, done),
+      )
+    }
+
     standing = if policy == :latest_marks { standings[at] } else { Standing {} }
     verdicts.push(judge(marks.get(at), parents, verdicts, policy, standing))
   }
