@@ -191,9 +191,11 @@ which took 1 ms for one notice. Checking carry-overs may search the lineage once
 marks that has any. When every notice needed a full search, the build took 2 s. A list with a fix
 that has no mark above it takes one more pass, which adds little.
 
-A notice with sign-offs takes one more pass, however many it has, and its verdicts take no more
-room. With a sign-off on each of 1,000 notices, 100,000 editions took about 1 s to build, and up
-to 3 s under `:latest_marks` (test/signed_off.stet).
+Each sign-off takes three more passes through the lineage, unless another on the same notice covers
+it, and the verdicts take no more room. So **a notice's time grows with the lineage's size times its
+number of sign-offs** that no other covers. In 100,000 editions, 1,000 such sign-offs on one notice
+took 0.5 s. With a sign-off on each of 1,000 notices, the build took about 1 s, and 1.5 s under
+`:latest_marks` (test/signed_off.stet).
 
 Under `:latest_marks` a catalog is the same size, and that benchmark took 1.4 s to build. A trunk
 of 50,000 merges with 1,000 notices took 1.2 s (test/merges.stet), and a chain of a million editions

@@ -1,5 +1,5 @@
-// Signs off each of 1,000 notices in a lineage of 100,000 editions, under every policy. Then it
-// signs off one notice at every edition.
+// Signs off each of 1,000 notices in a lineage of 100,000 editions, under every policy. It
+// also puts many sign-offs on one notice.
 import editions { Catalog, Edition, Notice, Policy }
 
 const size = 100_000
@@ -25,13 +25,12 @@ fn notice(number: Int) -> Notice {
   }
 }
 
-// The oldest sign-off covers the rest, so they should cost next to nothing, in any order.
-fn sign_off_everywhere(declared: [Edition]) {
-  signed_off = List.filled_by(size, at => "e{at}").reversed()
+// Times a catalog of one notice, whose flag at the end of the line should be lifted.
+fn check_alone(label: Str, declared: [Edition], signed: Notice) {
   start = Clock.monotonic()
-  catalog = Catalog(declared, [Notice { ..notice(0), signed_off }], :any_parent)
+  catalog = Catalog(declared, [signed], :any_parent)
   time = Clock.monotonic() - start
-  Console.print("{size} sign-offs on one notice, in {time}")
+  Console.print("{signed.signed_off.size} sign-offs {label}, in {time}")
   if not catalog.verdict("e{size - 1}", "0").signed_off { panic("the end should be signed off") }
   if time > 20s {
     panic("that took too long, even for a slow and busy machine")
@@ -40,7 +39,19 @@ fn sign_off_everywhere(declared: [Edition]) {
 
 fn main() {
   declared = lineage()
-  sign_off_everywhere(declared)
+
+  // The oldest covers the rest, so they should cost next to nothing, in any order.
+  everywhere = List.filled_by(size, at => "e{at}").reversed()
+  check_alone("along the line", declared, Notice { ..notice(0), signed_off: everywhere })
+
+  // Each of these takes its own passes.
+  branches = List.filled_by(1000, n => Edition { name: "b{n}", parents: ["e{n * size / 1000}"] })
+  apart = branches.map(branch => branch.name) + ["e{size - 1}"]
+  check_alone("that don't cover each other", declared + branches, Notice {
+    ..notice(0),
+    signed_off: apart,
+  })
+
   notices = List.filled_by(notice_count, notice)
   for policy in Policy.all {
     start = Clock.monotonic()
