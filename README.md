@@ -75,6 +75,11 @@ Any other fix that clears nothing is accepted, since it may be a precaution. So 
 caught.** The input can't show one between two separate lines, or one whose fix has another mark
 above it, and the editions that have the problem may then be called fixed, with no flag.
 
+Nor can it always show **a carry-over that's entered backward.** The target comes first, as in
+`:carried_over(to, from)`. The swap is accepted if the real target has the problem under some policy
+even without the copy, as it does below a merge with an affected line. That target then has no mark,
+and may be called fixed, with no flag.
+
 ## Marks, policies and flags
 
 An edition's own mark decides it. Without one, it inherits from its parents, or under
@@ -172,6 +177,12 @@ with the verdict. Each sign-off is judged alone, and one that covers an edition 
 
 **An edition whose own parents disagree stays flagged,** even if it's covered. So each such merge
 still shows in its own report, and the editions below it are covered as usual.
+
+**A sign-off can outlive the verdict that you checked.** It names an edition, and not what you found
+there. If a mark is later recorded at or above that edition, or the policy changes, its verdict can
+turn into the opposite and stay unflagged, and so can those that it covers. The input can't show
+that. So when you record a mark, check that notice's sign-offs at or below it again, and when you
+change the policy, check them all again.
 
 - A sign-off isn't a mark. The verdict keeps its status, `depends_on_policy`, `contested` and
   `fix_in_doubt`, and its explanation reads as before. Its field `signed_off` is true just where a

@@ -147,3 +147,10 @@ test "a contested workaround is offered, with a flag" {
   expect "{catalog.explain_workaround("3.1", "leak", "clamp")}"
     == "introduced at 1.1 -> 1.2 -> 3.0 (parents disagree) -> 3.1; but fixed at 2.0"
 }
+
+// README.md warns of this, since the input can't show it.
+test "a carry-over that's entered backward is accepted if its real target could have the problem" {
+  marks: List<Mark> = [:introduced("1.0"), :fixed("1.2")]
+  expect judged(with_leak(marks + [Mark.carried_over("3.1", "1.1")]), "3.1") == "applies"
+  expect judged(with_leak(marks + [Mark.carried_over("1.1", "3.1")]), "3.1") == "fixed, depends"
+}

@@ -208,3 +208,12 @@ test "a carry-over ends a sign-off below its target, and not below its source" {
   from_below = Catalog(releases(), [leak_with(:carried_over("1.3", "3.2"))], :any_parent)
   expect flagged_editions(from_below) == ["3.0", "3.0a"]
 }
+
+// README.md warns of this, since the input can't show it.
+test "a sign-off still holds when a later mark above it, or another policy, reverses its verdict" {
+  checked = Notice { id: "leak", marks: [:introduced("2.0")], signed_off: ["3.1"] }
+  expect judged(Catalog(releases(), [checked], :fix_wins), ["3.1"]) == "applies"
+  expect judged(Catalog(releases(), [checked], :all_parents), ["3.1"]) == "absent"
+  marked = Notice { ..checked, marks: checked.marks + [Mark.fixed("1.2")] }
+  expect judged(Catalog(releases(), [marked], :fix_wins), ["3.1"]) == "fixed"
+}
