@@ -253,8 +253,13 @@ the rules below hold whenever it doesn't.
   of marks of the problem, the edition is fixed or contested.
 - A verdict has `parents_disagree` exactly when the notice applies to some of the edition's parents
   and not to others. It's then flagged.
-- Sign-offs aside, the only other flagged verdicts are the contested ones under `:latest_marks`, and
-  those with `depends_on_policy` under the other four. All of those are flagged.
+- A verdict has `fix_in_doubt` exactly when the policy is `:latest_marks`, it's fixed with no mark
+  of its own, and the notice applies to all the edition's parents or one of them has `fix_in_doubt`.
+- Sign-offs aside, the only other flagged verdicts are those that are contested or have
+  `fix_in_doubt` under `:latest_marks`, and those with `depends_on_policy` under the other four. All
+  of those are flagged.
+- A notice that applies to all of a merge's parents is never cleared there without a mark on that
+  merge, a flag, or a sign-off that covers it.
 - A verdict without `depends_on_policy` has the same status under all five policies. One with it
   applies under `:any_parent`, and doesn't under `:all_parents`.
 - A fix, like any mark, changes no verdict outside its edition and that edition's descendants.
@@ -270,8 +275,11 @@ the rules below hold whenever it doesn't.
 
 **Sign-offs**
 
-- At or below one of its sign-offs, a notice is flagged exactly where the edition's own parents
-  disagree. No other flag is lifted, on a notice or on a workaround with marks.
+- Where one of its sign-offs covers an edition, a notice is flagged exactly if that edition's own
+  parents disagree. No other flag is lifted, on a notice or on a workaround with marks.
+- A sign-off never lifts a flag at an edition that has a mark in its history that the signed-off
+  edition lacks, or where the notice applies at just one of the two. That goes by the marks and the
+  policy as they are now, and not as they were when you checked.
 - A sign-off changes no deciding path, and no field of a verdict but `signed_off`. The same
   workarounds and nearest free descendants are offered with it as without.
 - It changes no verdict on another notice, or outside its edition and that edition's descendants.
@@ -308,6 +316,9 @@ the rules below hold whenever it doesn't.
 - The printed text of explanations and refusals.
 - Speed. The scripts in test/ time a chain of a million editions, a trunk of 50,000 merges, and
   1,000 notices that are signed off.
+- That a program which imports the package can be proved and released. test/caller.sh releases the
+  first example in a project of its own. slow/callers.sh releases two more callers, and proves every
+  claim with no saved proofs, as a caller has to. Run that after you change a claim or its code.
 
 **Checked at run time,** with a panic if one broke: that a cycle which `graph` reports is real, and
 that a lineage has at most 2^30 editions and 2^30 links to parents.
