@@ -139,8 +139,8 @@ any parent's verdict has `fix_in_doubt`. It isn't `contested`, its explanation r
 does, and `nearest_free` still offers the edition. To answer the flag, look for the problem in the
 flagged edition, starting with the merge itself:
 
-- If it's gone, mark that edition `fixed`, or [sign it off](#signing-off-a-notice). The mark ends the
-  doubt. A sign-off only lifts the flag where it covers, and the verdicts keep `fix_in_doubt`.
+- If it's gone, mark that edition `fixed`, or [sign it off](#signing-off-a-notice). The mark ends
+  the doubt. A sign-off only lifts the flag where it covers, and the verdicts keep `fix_in_doubt`.
 - If it's still there, mark that edition `reintroduced`.
 
 A workaround's marks follow the same rules. So a contested one is offered, with a flag, and one with
@@ -173,7 +173,7 @@ A sign-off *covers* its own edition, and each descendant for which both of these
 
 So it stops at any mark that you hadn't seen, even one that's merged in from another line and agrees
 with the verdict. Each sign-off is judged alone, and one that covers an edition is enough. There,
-`is_flagged()` is false and the report leaves the notice out of its `flags`, under all five policies.
+`is_flagged()` is false and the report leaves the notice out of its `flags`, under every policy.
 
 **An edition whose own parents disagree stays flagged,** even if it's covered. So each such merge
 still shows in its own report, and the editions below it are covered as usual.

@@ -33,6 +33,7 @@ pub fn at_or_above(lineage: Lineage, end: Position) -> List<Bool> {
   // Children come last, so one pass backward is enough.
   var is_above = List.filled(lineage.parents.size, false)
   for at in reverse 0..end + 1 {
+    // The editions from `at` on are settled.
     invariant every other in at..is_above.size {
       is_above[other] == lineage.is_at_or_below(end, other)
     }

@@ -356,7 +356,6 @@ pub proof fn no_merge_clears_a_problem_silently(
     or verdicts[at].is_flagged()
     or is_covered(lineage, marks, signed_off, verdicts, at)
 
-  status_comes_from_parents(lineage, marks, verdicts, at)
   if verdicts[at].status == :absent { some_parent_is_alike(lineage, marks, verdicts, at) }
 }
 

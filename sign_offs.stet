@@ -85,6 +85,7 @@ fn covered(
     has_unseen_mark = below_unseen_marks(lineage, marks, start)
     applies = verdicts[start].applies()
     for at, is_below in descent.at_or_below(lineage, [start]) {
+      // The pass adds just what this sign-off covers.
       invariant found.size == before.size and every other, was in before {
         found[other] == (was or (other < at and covers(lineage, marks, verdicts, start, other)))
       }

@@ -45,12 +45,6 @@ pub proof fn twins_are_covered_alike(
     twins_have_the_same_ancestors(lineage, other, twins, below, twins[above])
   }
 
-  prove every above in 0..other.names.size {
-    if other.is_at_or_below(twins[at], above) { twins.has(above) }
-  } by {
-    twins_have_the_same_ancestors(lineage, other, twins, at, above)
-  }
-
   prove every own, twin in twins {
     has_seen_marks(lineage, marks, own, at) == has_seen_marks(other, other_marks, twin, twins[at])
   }
