@@ -144,7 +144,7 @@ flagged edition, starting with the merge itself:
 - If it's still there, mark that edition `reintroduced`.
 
 A workaround's marks follow the same rules. So a contested one is offered, with a flag, and one with
-`fix_in_doubt` is flagged and not offered. Only a mark of its own answers a workaround's flag.
+`fix_in_doubt` is flagged and not offered. The notice's sign-offs don't lift those flags.
 
 A verdict is flagged exactly when its parents disagree, or the history can't settle it and it isn't
 signed off. That's when it's `contested` or has `fix_in_doubt`. `depends_on_policy` keeps its
