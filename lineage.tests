@@ -1,4 +1,4 @@
-fn edition(name: Str, parents: List<Text> = []) -> Edition { Edition { name, parents } }
+import ./tests/samples { edition }
 
 test "editions keep their order when parents come first" {
   lineage = Lineage([edition("z"), edition("m", ["z"]), edition("b"), edition("a", ["b", "m"])])

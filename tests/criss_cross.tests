@@ -1,42 +1,22 @@
 // A merge that `latest_marks` calls fixed though all its parents are affected.
-import editions { Catalog, Edition, Flag, FreeEdition, Mark, Notice, Workaround }
-
-// r ── a ── a2    x is from a and b2, and y is from b and a2.
-// └─── b ── b2    z is from x and y, and then come z2 and z3.
-fn criss_cross() -> List<Edition> {
-  [
-    Edition { name: "r" },
-    Edition { name: "a", parents: ["r"] },
-    Edition { name: "b", parents: ["r"] },
-    Edition { name: "a2", parents: ["a"] },
-    Edition { name: "b2", parents: ["b"] },
-    Edition { name: "x", parents: ["a", "b2"] },
-    Edition { name: "y", parents: ["b", "a2"] },
-    Edition { name: "z", parents: ["x", "y"] },
-    Edition { name: "z2", parents: ["z"] },
-    Edition { name: "z3", parents: ["z2"] },
-  ]
-}
+import editions { Flag, FreeEdition, Mark }
+import ./samples { criss_cross, edition, flagged_editions, judged, why, with_leak }
 
 fn crossed_marks() -> List<Mark> {
   [:introduced("a"), :carried_over("b", "a"), :fixed("a2"), :fixed("b2")]
 }
 
-fn with_leak(more: List<Mark> = [], signed_off: List<Text> = []) -> Catalog {
-  leak = Notice { id: "leak", marks: crossed_marks() + more, signed_off }
-  Catalog(criss_cross(), [leak], :latest_marks)
-}
-
-// Those of z, z2 and z3 whose reports flag the leak.
-fn flagged(catalog: Catalog) -> List<Text> {
-  names: List<Text> = ["z", "z2", "z3"]
-  found = names.filter(name => not catalog.report(name).flags.is_empty())
-  expect names.filter(name => catalog.verdict(name, "leak").is_flagged()) == found
-  found
+test "a merge is fixed if each parent brings the fix that the other lacks" {
+  marks: List<Mark> = [:introduced("a"), :introduced("b"), :fixed("a2"), :fixed("b2")]
+  catalog = with_leak(criss_cross(), marks, :latest_marks)
+  expect judged(catalog, each("x", "y")) == "applies, disagree, depends, contested: flagged"
+  expect why(catalog, "x") == "introduced at a -> x (parents disagree); but fixed at b2"
+  expect judged(catalog, "z") == "fixed, depends, in doubt: flagged"
+  expect why(catalog, "z") == "fixed at b2 -> x (parents disagree) -> z"
 }
 
 test "a merge that's fixed though all its parents are affected is flagged, and so is what follows" {
-  catalog = with_leak()
+  catalog = with_leak(criss_cross(), crossed_marks(), :latest_marks)
   expect catalog.verdict(each("x", "y"), "leak").applies()
 
   name = each("z", "z2", "z3")
@@ -46,39 +26,43 @@ test "a merge that's fixed though all its parents are affected is flagged, and s
 }
 
 test "such a merge is explained as a fix, and is offered as free" {
-  catalog = with_leak()
-  expect "{catalog.explain("z2", "leak")}" == "fixed at b2 -> x (parents disagree) -> z -> z2"
+  catalog = with_leak(criss_cross(), crossed_marks(), :latest_marks)
+  expect why(catalog, "z2") == "fixed at b2 -> x (parents disagree) -> z -> z2"
   expect catalog.nearest_free("x", ["leak"])
     == [FreeEdition { edition: "z", steps: 1, depends_on_policy: true }]
 }
 
+// The parents of x and of y disagree, so nothing lifts their flags.
 test "a sign-off lifts that flag only where it covers" {
-  expect flagged(with_leak(signed_off: ["x"])) == ["z", "z2", "z3"]
-  expect flagged(with_leak(signed_off: ["z"])).is_empty()
-  expect flagged(with_leak(signed_off: ["z2"])) == ["z"]
+  at_x = with_leak(criss_cross(), crossed_marks(), :latest_marks, signed_off: ["x"])
+  expect flagged_editions(at_x) == ["x", "y", "z", "z2", "z3"]
+  at_z = with_leak(criss_cross(), crossed_marks(), :latest_marks, signed_off: ["z"])
+  expect flagged_editions(at_z) == ["x", "y"]
+  at_z2 = with_leak(criss_cross(), crossed_marks(), :latest_marks, signed_off: ["z2"])
+  expect flagged_editions(at_z2) == ["x", "y", "z"]
 }
 
 test "a mark settles the doubt, from its edition on" {
-  expect flagged(with_leak([:fixed("z2")])) == ["z"]
+  gone = with_leak(criss_cross(), crossed_marks() + [Mark.fixed("z2")], :latest_marks)
+  expect flagged_editions(gone) == ["x", "y", "z"]
 
-  back = with_leak([:reintroduced("z")])
-  expect flagged(back).is_empty()
+  back = with_leak(criss_cross(), crossed_marks() + [Mark.reintroduced("z")], :latest_marks)
+  expect flagged_editions(back) == ["x", "y"]
   expect back.verdict(each("z", "z2", "z3"), "leak").applies()
 }
 
 test "a sign-off doesn't end the doubt, so a merge that it doesn't cover is flagged" {
-  editions = criss_cross()
-    + [Edition { name: "c", parents: ["a2"] }, Edition { name: "w", parents: ["c", "z3"] }]
-  leak = Notice { id: "leak", marks: crossed_marks() + [Mark.fixed("c")], signed_off: ["z"] }
-  catalog = Catalog(editions, [leak], :latest_marks)
+  editions = criss_cross() + [edition("c", ["a2"]), edition("w", ["c", "z3"])]
+  marks = crossed_marks() + [Mark.fixed("c")]
+  catalog = with_leak(editions, marks, :latest_marks, signed_off: ["z"])
   expect catalog.verdict("z3", "leak").fix_in_doubt and catalog.verdict("z3", "leak").signed_off
   expect catalog.verdict("w", "leak").fix_in_doubt and catalog.verdict("w", "leak").is_flagged()
 }
 
 test "a workaround that stops working at such a merge isn't offered, and is flagged" {
-  workarounds = [Workaround { id: "clamp", marks: crossed_marks() }]
-  leak = Notice { id: "leak", marks: [:introduced("r")], workarounds, signed_off: ["z"] }
-  catalog = Catalog(criss_cross(), [leak], :latest_marks)
+  clamp = crossed_marks()
+  catalog =
+    with_leak(criss_cross(), [:introduced("r")], :latest_marks, signed_off: ["z"], clamp: clamp)
   verdict = catalog.explain_workaround("z2", "leak", "clamp").verdict
   expect verdict.status == :fixed and verdict.fix_in_doubt
   expect catalog.report("z2").affecting[0].workarounds.is_empty()

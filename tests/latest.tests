@@ -1,72 +1,26 @@
 // The policy under which a later mark supersedes an earlier one.
-import editions { Catalog, Edition, Flag, FreeEdition, Mark, Notice, Policy, Verdict, Workaround }
-
-fn edition(name: Str, parents: List<Text> = []) -> Edition { Edition { name, parents } }
-
-// 0.9 ── 1.0 ── 1.1 ── 1.2 ──┐
-//         └──── 2.0 ── 2.1 ── 3.0 ── 3.1
-fn releases() -> List<Edition> {
-  [
-    edition("0.9"),
-    edition("1.0", ["0.9"]),
-    edition("1.1", ["1.0"]),
-    edition("1.2", ["1.1"]),
-    edition("2.0", ["1.0"]),
-    edition("2.1", ["2.0"]),
-    edition("3.0", ["2.1", "1.2"]),
-    edition("3.1", ["3.0"]),
-  ]
-}
-
-fn with_leak(
-  marks: List<Mark>,
-  policy: Policy = :latest_marks,
-  editions: List<Edition> = releases(),
-  clamp: List<Mark> = [],
-) -> Catalog {
-  workarounds = [Workaround { id: "clamp", marks: clamp }]
-  Catalog(editions, [Notice { id: "leak", marks, workarounds }], policy)
-}
-
-fn why(catalog: Catalog, name: Str) -> Text { "{catalog.explain(name, "leak")}" }
-
-// A verdict's status, and then each flag that's set.
-fn words(verdict: Verdict) -> Text {
-  var text = "{verdict.status}"
-  if verdict.parents_disagree { text.add(", disagree") }
-  if verdict.depends_on_policy { text.add(", depends") }
-  if verdict.contested { text.add(", contested") }
-  if verdict.fix_in_doubt { text.add(", in doubt") }
-  if verdict.is_flagged() { text.add(": flagged") }
-  text
-}
-
-// The words for the leak's verdict, which is in the report's flags exactly if it's flagged.
-fn judged(catalog: Catalog, name: Str) -> Text {
-  verdict = catalog.verdict(name, "leak")
-  flags: List<Flag> = if verdict.is_flagged() { [Flag { notice: "leak", verdict }] } else { [] }
-  expect catalog.report(name).flags == flags
-  words(verdict)
-}
+import editions { Flag, FreeEdition, Mark }
+import ./samples { edition, judged, longer_lines, why, with_leak, words }
 
 test "a merge takes a fix from one side, and only the merge is flagged" {
   marks: List<Mark> = [:introduced("1.0"), :fixed("1.2")]
-  catalog = with_leak(marks)
+  catalog = with_leak(longer_lines(), marks, :latest_marks)
   expect judged(catalog, "2.1") == "applies"
   expect judged(catalog, "3.0") == "fixed, disagree, depends: flagged"
   expect why(catalog, "3.0") == "fixed at 1.2 -> 3.0 (parents disagree)"
   expect judged(catalog, "3.1") == "fixed, depends"
   expect catalog.nearest_free("2.0", ["leak"])
     == [FreeEdition { edition: "3.0", steps: 2, depends_on_policy: true }]
-  expect judged(with_leak(marks, :fix_wins), "3.1") == "fixed, depends: flagged"
+  expect judged(with_leak(longer_lines(), marks, :fix_wins), "3.1") == "fixed, depends: flagged"
 }
 
 test "a merge takes a problem from one side, whether it's new or back" {
-  back = with_leak([:introduced("0.9"), :fixed("1.0"), :reintroduced("1.1")])
+  marks: List<Mark> = [:introduced("0.9"), :fixed("1.0"), :reintroduced("1.1")]
+  back = with_leak(longer_lines(), marks, :latest_marks)
   expect judged(back, "3.0") == "applies, disagree, depends: flagged"
   expect why(back, "3.0") == "reintroduced at 1.1 -> 1.2 -> 3.0 (parents disagree)"
 
-  fresh = with_leak([:introduced("1.1")])
+  fresh = with_leak(longer_lines(), [:introduced("1.1")], :latest_marks)
   expect judged(fresh, "3.0") == "applies, disagree, depends: flagged"
   expect judged(fresh, "2.1") == "absent"
   expect why(fresh, "2.1") == "absent from 0.9 -> 1.0 -> 2.0 -> 2.1"
@@ -74,45 +28,32 @@ test "a merge takes a problem from one side, whether it's new or back" {
 
 test "a path never starts at a superseded mark, even one with the right status" {
   marks: List<Mark> = [:introduced("1.0"), :fixed("1.1"), :reintroduced("1.2")]
-  expect judged(with_leak(marks), "3.0") == "applies"
-  expect why(with_leak(marks), "3.0") == "reintroduced at 1.2 -> 3.0"
-  expect why(with_leak(marks, :any_parent), "3.0") == "introduced at 1.0 -> 2.0 -> 2.1 -> 3.0"
+  catalog = with_leak(longer_lines(), marks, :latest_marks)
+  expect judged(catalog, "3.0") == "applies"
+  expect why(catalog, "3.0") == "reintroduced at 1.2 -> 3.0"
+  expect why(with_leak(longer_lines(), marks, :any_parent), "3.0")
+    == "introduced at 1.0 -> 2.0 -> 2.1 -> 3.0"
 
-  twice = with_leak([:introduced("0.9"), :fixed("1.0"), :fixed("1.2")])
+  twice =
+    with_leak(longer_lines(), [:introduced("0.9"), :fixed("1.0"), :fixed("1.2")], :latest_marks)
   expect judged(twice, "3.0") == "fixed"
   expect why(twice, "3.0") == "fixed at 1.2 -> 3.0"
 }
 
 test "a fix of the source doesn't supersede a copy, which is contested until it's fixed too" {
   marks: List<Mark> = [:introduced("1.1"), :carried_over("2.0", "1.1"), :fixed("1.2")]
-  expect judged(with_leak(marks), "3.1") == "applies, depends, contested: flagged"
-  expect why(with_leak(marks), "3.1")
+  catalog = with_leak(longer_lines(), marks, :latest_marks)
+  expect judged(catalog, "3.1") == "applies, depends, contested: flagged"
+  expect why(catalog, "3.1")
     == "carried over from 1.1 to 2.0 -> 2.1 -> 3.0 (parents disagree) -> 3.1; but fixed at 1.2"
-  expect judged(with_leak(marks + [Mark.fixed("3.0")]), "3.1") == "fixed"
 
-  editions = releases() + [edition("2.2", ["2.1"]), edition("4.0", ["3.1", "2.2"])]
-  later = with_leak(marks + [Mark.fixed("2.2")], editions: editions)
+  at_merge = with_leak(longer_lines(), marks + [Mark.fixed("3.0")], :latest_marks)
+  expect judged(at_merge, "3.1") == "fixed"
+
+  editions = longer_lines() + [edition("2.2", ["2.1"]), edition("4.0", ["3.1", "2.2"])]
+  later = with_leak(editions, marks + [Mark.fixed("2.2")], :latest_marks)
   expect judged(later, "4.0") == "fixed, disagree, depends: flagged"
   expect why(later, "4.0") == "fixed at 2.2 -> 4.0 (parents disagree)"
-}
-
-test "a merge is fixed if each parent brings the fix that the other lacks" {
-  editions = [
-    edition("a"),
-    edition("b"),
-    edition("a2", ["a"]),
-    edition("b2", ["b"]),
-    edition("x", ["a", "b2"]),
-    edition("y", ["b", "a2"]),
-    edition("z", ["x", "y"]),
-  ]
-
-  marks: List<Mark> = [:introduced("a"), :introduced("b"), :fixed("a2"), :fixed("b2")]
-  catalog = with_leak(marks, editions: editions)
-  expect judged(catalog, each("x", "y")) == "applies, disagree, depends, contested: flagged"
-  expect why(catalog, "x") == "introduced at a -> x (parents disagree); but fixed at b2"
-  expect judged(catalog, "z") == "fixed, depends, in doubt: flagged"
-  expect why(catalog, "z") == "fixed at b2 -> x (parents disagree) -> z"
 }
 
 test "only a contested explanation gives the standing fixes, in the catalog's order" {
@@ -125,21 +66,24 @@ test "only a contested explanation gives the standing fixes, in the catalog's or
   ]
   settled: List<Mark> = [:introduced("r"), :fixed("p"), :fixed("s")]
   marks = settled + [Mark.reintroduced("q")]
-  catalog = with_leak(marks, editions: editions)
+  catalog = with_leak(editions, marks, :latest_marks)
   expect judged(catalog, "m") == "applies, disagree, depends, contested: flagged"
   expect why(catalog, "m") == "reintroduced at q -> m (parents disagree); but fixed at s, p"
   expect catalog.explain("m", "leak").standing_fixes == ["s", "p"]
-  expect with_leak(settled, editions: editions).explain("m", "leak").standing_fixes.is_empty()
-  expect with_leak(marks, :any_parent, editions).explain("m", "leak").standing_fixes.is_empty()
+  expect with_leak(editions, settled, :latest_marks).explain("m", "leak").standing_fixes.is_empty()
+  expect with_leak(editions, marks, :any_parent).explain("m", "leak").standing_fixes.is_empty()
 }
 
 test "a workaround that stopped working on one side isn't offered below the merge" {
-  report = with_leak([:introduced("1.0")], clamp: [:introduced("1.0"), :fixed("1.2")]).report("3.1")
+  clamp: List<Mark> = [:introduced("1.0"), :fixed("1.2")]
+  catalog = with_leak(longer_lines(), [:introduced("1.0")], :latest_marks, clamp: clamp)
+  report = catalog.report("3.1")
   expect report.affecting[0].workarounds.is_empty() and report.flags.is_empty()
 }
 
 test "a contested workaround is offered, with a flag" {
-  catalog = with_leak([:introduced("1.0")], clamp: [:introduced("1.1"), :fixed("2.0")])
+  clamp: List<Mark> = [:introduced("1.1"), :fixed("2.0")]
+  catalog = with_leak(longer_lines(), [:introduced("1.0")], :latest_marks, clamp: clamp)
   report = catalog.report("3.1")
   verdict = report.affecting[0].workarounds[0].verdict
   expect words(verdict) == "applies, depends, contested: flagged"
@@ -151,6 +95,8 @@ test "a contested workaround is offered, with a flag" {
 // README.md warns of this, since the input can't show it.
 test "a carry-over that's entered backward is accepted if its real target could have the problem" {
   marks: List<Mark> = [:introduced("1.0"), :fixed("1.2")]
-  expect judged(with_leak(marks + [Mark.carried_over("3.1", "1.1")]), "3.1") == "applies"
-  expect judged(with_leak(marks + [Mark.carried_over("1.1", "3.1")]), "3.1") == "fixed, depends"
+  meant = with_leak(longer_lines(), marks + [Mark.carried_over("3.1", "1.1")], :latest_marks)
+  expect judged(meant, "3.1") == "applies"
+  backward = with_leak(longer_lines(), marks + [Mark.carried_over("1.1", "3.1")], :latest_marks)
+  expect judged(backward, "3.1") == "fixed, depends"
 }

@@ -6,17 +6,18 @@ fn free(edition: Str, steps: Size, depends_on_policy: Bool = false) -> FreeEditi
 }
 
 test "all the nearest are found, and none that's further" {
-  catalog = with_leak([:introduced("1.0"), :fixed("1.3"), :fixed("2.0"), :fixed("lite-2")])
+  catalog =
+    with_leak(family(), [:introduced("1.0"), :fixed("1.3"), :fixed("2.0"), :fixed("lite-2")])
   expect catalog.nearest_free("1.0", ["leak"]) == [free("2.0", 2), free("lite-2", 2)]
 }
 
 test "a free edition that isn't a descendant is no answer" {
-  catalog = with_leak([:introduced("1.1"), :fixed("1.2")])
+  catalog = with_leak(family(), [:introduced("1.1"), :fixed("1.2")])
   expect catalog.nearest_free("2.0", ["leak"]).is_empty()
 }
 
 test "an edition that's free isn't its own descendant" {
-  catalog = with_leak([:introduced("1.3")])
+  catalog = with_leak(family(), [:introduced("1.3")])
   expect catalog.nearest_free("1.2", ["leak"]) == [free("3.0", 1)]
   expect catalog.nearest_free("3.1", ["leak"]).is_empty()
 }
@@ -36,12 +37,12 @@ test "an edition has to be free of all the chosen notices at once, and of no oth
 }
 
 test "an edition that only the policy frees says so" {
-  catalog = with_leak([:introduced("1.1"), :fixed("1.2")], :fix_wins)
+  catalog = with_leak(family(), [:introduced("1.1"), :fixed("1.2")], :fix_wins)
   expect catalog.nearest_free("2.0", ["leak"]) == [free("3.0", 2, depends_on_policy: true)]
 }
 
 test "a misspelled name is refused, even where there are no descendants" {
-  catalog = with_leak([:introduced("1.0")])
+  catalog = with_leak(family(), [:introduced("1.0")])
   expect catalog.nearest_free("9", ["leak"]) fails :unknown_edition("9")
   expect catalog.nearest_free("3.1", ["leak", "drip"]) fails :unknown_notice("drip")
 }

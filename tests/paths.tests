@@ -1,38 +1,39 @@
-import editions { Catalog, Explanation, Mark, Step, Verdict }
-import ./samples { with_leak }
-
-fn why(catalog: Catalog, edition: Str) -> Text { "{catalog.explain(edition, "leak")}" }
+import editions { Explanation, Mark, Step, Verdict }
+import ./samples { family, why, with_leak }
 
 test "a path starts at the latest mark on its line" {
-  catalog = with_leak([:introduced("1.0"), :fixed("1.1"), :reintroduced("1.2")])
+  catalog = with_leak(family(), [:introduced("1.0"), :fixed("1.1"), :reintroduced("1.2")])
   expect why(catalog, "1.0") == "introduced at 1.0"
   expect why(catalog, "2.1") == "fixed at 1.1 -> 2.0 -> 2.1"
   expect why(catalog, "1.3") == "reintroduced at 1.2 -> 1.3"
 }
 
 test "a path names where a problem was carried over from" {
-  catalog = with_leak([:introduced("1.3"), :carried_over("lite-1", "1.3")])
+  catalog = with_leak(family(), [:introduced("1.3"), :carried_over("lite-1", "1.3")])
   expect why(catalog, "lite-2") == "carried over from 1.3 to lite-1 -> lite-2"
 }
 
 test "a copy of a problem that's there already may name a descendant as its source, but not itself" {
   start = Mark.introduced("1.1")
-  expect with_leak([start, :carried_over("1.2", "1.2")]) fails :bad_notice(_, :own_source("1.2"))
-  expect why(with_leak([start, :carried_over("1.2", "1.3")]), "1.3")
+  expect with_leak(family(), [start, :carried_over("1.2", "1.2")]) fails :bad_notice(
+    _,
+    :own_source("1.2"),
+  )
+  expect why(with_leak(family(), [start, :carried_over("1.2", "1.3")]), "1.3")
     == "carried over from 1.3 to 1.2 -> 1.3"
 }
 
 test "a path with no mark goes back to the start, by the first parent that fits" {
-  expect why(with_leak([:introduced("1.3")]), "3.0")
+  expect why(with_leak(family(), [:introduced("1.3")]), "3.0")
     == "absent from 1.0 -> 1.1 -> 2.0 -> 2.1 -> 3.0"
 }
 
 test "a path takes the parent that the policy chose" {
   marks: List<Mark> = [:introduced("1.1"), :fixed("1.2")]
-  expect why(with_leak(marks, :any_parent), "3.1")
+  expect why(with_leak(family(), marks, :any_parent), "3.1")
     == "introduced at 1.1 -> 2.0 -> 2.1 -> 3.0 (parents disagree) -> 3.1"
 
-  expect with_leak(marks, :fix_wins).explain("3.1", "leak") == Explanation {
+  expect with_leak(family(), marks, :fix_wins).explain("3.1", "leak") == Explanation {
     verdict: Verdict { status: :fixed, parents_disagree: false, depends_on_policy: true },
     mark: Mark.fixed("1.2"),
     path: [
@@ -44,7 +45,7 @@ test "a path takes the parent that the policy chose" {
 }
 
 test "a misspelled name has no explanation" {
-  catalog = with_leak([:introduced("1.0")])
+  catalog = with_leak(family(), [:introduced("1.0")])
   expect catalog.explain("9", "leak") fails :unknown_edition("9")
   expect catalog.explain("1.0", "drip") fails :unknown_notice("drip")
 }

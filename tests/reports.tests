@@ -20,7 +20,7 @@ test "a report lists the notices that apply, in the order they were given" {
 }
 
 test "a notice that the policy cleared is flagged, at the merge and below it" {
-  catalog = with_leak([:introduced("1.1"), :fixed("1.2")], :fix_wins)
+  catalog = with_leak(family(), [:introduced("1.1"), :fixed("1.2")], :fix_wins)
   edition = each("3.0", "3.1")
   verdict = Verdict { status: :fixed, parents_disagree: edition == "3.0", depends_on_policy: true }
   expect catalog.report(edition)
@@ -28,7 +28,7 @@ test "a notice that the policy cleared is flagged, at the merge and below it" {
 }
 
 test "a fix at the merge leaves a flag there, and none below it" {
-  catalog = with_leak([:introduced("1.1"), :fixed("1.2"), :fixed("3.0")])
+  catalog = with_leak(family(), [:introduced("1.1"), :fixed("1.2"), :fixed("3.0")])
   expect catalog.report("3.0").flags.size == 1
   expect catalog.report("3.1") == Report { affecting: [], flags: [] }
 }

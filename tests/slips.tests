@@ -1,10 +1,10 @@
 // Slips in a list of marks that would leave an affected edition called clear.
-import editions { Catalog, Edition, Mark, Notice, Policy }
-import ./samples { on_two_lines, two_lines }
+import editions { Catalog, Mark, Notice, Policy }
+import ./samples { edition, two_lines, why, with_leak }
 
 // Returns what the user is told.
 fn outcome(leak: List<Mark>, policy: Policy, clamp: List<Mark> = []) -> Text {
-  _ = on_two_lines(leak, policy, clamp) catch refusal { return "{refusal}" }
+  _ = with_leak(two_lines(), leak, policy, clamp: clamp) catch refusal { return "{refusal}" }
   "accepted"
 }
 
@@ -19,18 +19,18 @@ test "a workaround's swapped marks are refused" {
     == `workaround "clamp" of notice "leak" is fixed at "1.0" before it was introduced`
 }
 
-fn too_early(edition: Str) -> Text {
-  "notice \"leak\" is fixed at \"{edition}\" before it was introduced"
+fn too_early(name: Str) -> Text {
+  "notice \"leak\" is fixed at \"{name}\" before it was introduced"
 }
 
 test "a fix that clears nothing is a precaution, unless an introduction is below it" {
   marks: List<Mark> = [:introduced("1.1"), :fixed("2.0")]
   policy = each(Policy.all)
-  expect "{on_two_lines(marks, policy).explain("2.1", "leak")}" == "fixed at 2.0 -> 2.1"
+  expect why(with_leak(two_lines(), marks, policy), "2.1") == "fixed at 2.0 -> 2.1"
   expect outcome(marks + [Mark.introduced(each("2.1", "3.0"))], policy) == too_early("2.0")
 
   back = marks + [Mark.reintroduced("2.1")]
-  expect "{on_two_lines(back, policy).explain("2.1", "leak")}" == "reintroduced at 2.1"
+  expect why(with_leak(two_lines(), back, policy), "2.1") == "reintroduced at 2.1"
   expect outcome(marks + [Mark.carried_over("2.1", "1.1")], policy) == "accepted"
 }
 
@@ -52,16 +52,15 @@ test "a fix with a mark above it may have an introduction below it" {
 }
 
 test "a mark is above a fix even where the policy leaves the problem absent between them" {
-  editions = two_lines()
-    + [Edition { name: "3.1", parents: ["3.0"] }, Edition { name: "3.2", parents: ["3.1"] }]
+  editions = two_lines() + [edition("3.1", ["3.0"]), edition("3.2", ["3.1"])]
   leak = Notice { id: "leak", marks: [:introduced("1.2"), :fixed("3.1"), :introduced("3.2")] }
   expect Catalog(editions, [leak], each(Policy.all)).verdict("3.1", "leak").status == :fixed
 }
 
 test "a copy from an edition to itself is refused" {
-  edition = each("1.2", "3.0", "1.1")
-  expect outcome([:introduced("1.1"), :carried_over(edition, edition)], each(Policy.all))
-    == "notice \"leak\" is carried to \"{edition}\", which is given as its own source"
+  name = each("1.2", "3.0", "1.1")
+  expect outcome([:introduced("1.1"), :carried_over(name, name)], each(Policy.all))
+    == "notice \"leak\" is carried to \"{name}\", which is given as its own source"
 }
 
 test "a workaround's copy from an edition to itself is refused" {
@@ -71,6 +70,7 @@ test "a workaround's copy from an edition to itself is refused" {
 }
 
 test "the copy that was meant is accepted" {
-  catalog = on_two_lines([:introduced("1.1"), :carried_over("2.0", "1.2")], each(Policy.all))
-  expect "{catalog.explain("2.1", "leak")}" == "carried over from 1.2 to 2.0 -> 2.1"
+  catalog =
+    with_leak(two_lines(), [:introduced("1.1"), :carried_over("2.0", "1.2")], each(Policy.all))
+  expect why(catalog, "2.1") == "carried over from 1.2 to 2.0 -> 2.1"
 }

@@ -1,5 +1,5 @@
 import editions { Catalog, Flag, Mark, Notice, Policy, Status, Verdict, Workaround }
-import ./samples { family, on_two_lines }
+import ./samples { family, two_lines, with_leak }
 
 // The leak is in 1.1 and all that comes after it, except for 1.3.
 fn with_workarounds(workarounds: List<Workaround>, policy: Policy = :any_parent) -> Catalog {
@@ -67,7 +67,7 @@ fn verdict_of(status: Status, is_flagged: Bool = false) -> Verdict {
 }
 
 test "where its notice doesn't apply, a workaround is explained as the notice is" {
-  catalog = on_two_lines([:introduced("1.1"), :fixed("1.2")], clamp: [:introduced("1.0")])
+  catalog = with_leak(two_lines(), [:introduced("1.1"), :fixed("1.2")], clamp: [:introduced("1.0")])
   expect explained(catalog, "1.1") == (verdict_of(:applies), "introduced at 1.0 -> 1.1")
   expect explained(catalog, "1.2") == (verdict_of(:fixed), "fixed at 1.2")
   expect explained(catalog, "2.0") == (verdict_of(:absent), "absent from 1.0 -> 2.0")
@@ -75,9 +75,9 @@ test "where its notice doesn't apply, a workaround is explained as the notice is
 
 test "a workaround's explanation has its notice's flags only where the policy cleared the notice" {
   leak: List<Mark> = [:introduced("1.0"), :fixed("1.2")]
-  expect explained(on_two_lines(leak, :fix_wins, clamp: [:introduced("1.0")]), "3.0")
+  expect explained(with_leak(two_lines(), leak, :fix_wins, clamp: [:introduced("1.0")]), "3.0")
     == (verdict_of(:fixed, is_flagged: true), "fixed at 1.2 -> 3.0 (parents disagree)")
-  expect explained(on_two_lines(leak, :any_parent, clamp: [:introduced("1.0")]), "3.0")
+  expect explained(with_leak(two_lines(), leak, :any_parent, clamp: [:introduced("1.0")]), "3.0")
     == (verdict_of(:applies), "introduced at 1.0 -> 2.0 -> 2.1 -> 3.0")
 }
 
