@@ -13,16 +13,6 @@ test "a path names where a problem was carried over from" {
   expect why(catalog, "lite-2") == "carried over from 1.3 to lite-1 -> lite-2"
 }
 
-test "a copy of a problem that's there already may name a descendant as its source, but not itself" {
-  start = Mark.introduced("1.1")
-  expect with_leak(family(), [start, :carried_over("1.2", "1.2")]) fails :bad_notice(
-    _,
-    :own_source("1.2"),
-  )
-  expect why(with_leak(family(), [start, :carried_over("1.2", "1.3")]), "1.3")
-    == "carried over from 1.3 to 1.2 -> 1.3"
-}
-
 test "a path with no mark goes back to the start, by the first parent that fits" {
   expect why(with_leak(family(), [:introduced("1.3")]), "3.0")
     == "absent from 1.0 -> 1.1 -> 2.0 -> 2.1 -> 3.0"

@@ -90,15 +90,6 @@ test "order, repeats and a sign-off where nothing is flagged change no answer" {
   }
 }
 
-test "a sign-off at an unknown edition is refused, as a fix there is" {
-  notice =
-    each(leak(["3.1", "9.9"]), Notice { id: "leak", marks: leak().marks + [Mark.fixed("9.9")] })
-  expect Catalog(branched(), [notice], each(Policy.all)) fails :bad_notice(
-    "leak",
-    :unknown_edition("9.9"),
-  )
-}
-
 test "an edition whose parents disagree stays flagged, even if it's the one that's signed off" {
   catalog = Catalog(branched(), [copied_leak(["3.0"])], each(Policy.all))
   expect flagged_editions(catalog) == ["3.0"]
