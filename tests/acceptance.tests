@@ -1,7 +1,8 @@
 // Compares what a Catalog accepts with a plain list of all that's wrong with its input.
 import editions { Catalog, Edition, Fault, Mark, Notice, Policy, Refusal }
 import random
-import ./worlds { is_too_early, random_world }
+import ./slow_model { is_too_early }
+import ./worlds { random_world }
 
 // Whether the names are of editions that each have the next as a parent, round to the first.
 fn is_cycle(editions: [Edition], names: [Text]) -> Bool {

@@ -1,6 +1,7 @@
-// Compares each whole answer, in its order, with the model's.
+// Compares each whole answer, in its order, with that of slow_model.tests.
 import editions { Catalog, Notice, Policy }
-import ./worlds { World, crossed_world, random_world }
+import ./slow_model { World }
+import ./worlds { crossed_world, random_world }
 
 test "editions are listed as they were declared, with parents moved ahead" (seed: u64) {
   world = random_world(seed)
