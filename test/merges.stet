@@ -1,10 +1,11 @@
 // Puts 1,000 notices on a trunk of 50,000 merges, under `latest_marks`. Each is fixed on a side
 // branch, and the odd ones come back.
 import editions { Catalog, Edition, Mark, Notice }
+import ./timing { check_time }
 
 const size = 50_000
 
-fn lineage() -> List<Edition> {
+fn trunk_of_merges() -> List<Edition> {
   var declared: List<Edition> = [Edition { name: "t0" }]
   for at in 1..=size {
     parents: List<Text> = if at == 1 { ["t0"] } else { ["t{at - 1}", "s{at - 1}"] }
@@ -15,7 +16,7 @@ fn lineage() -> List<Edition> {
   declared
 }
 
-fn notice(number: Int) -> Notice {
+fn fixed_on_a_branch(number: Int) -> Notice {
   at = 40 * number
   var marks: List<Mark> = [:introduced("t{at}"), :fixed("s{at + 10}")]
   if number % 2 == 1 { marks.push(:reintroduced("t{at + 20}")) }
@@ -24,7 +25,7 @@ fn notice(number: Int) -> Notice {
 
 fn main() {
   start = Clock.monotonic()
-  catalog = Catalog(lineage(), List.filled_by(1000, notice), :latest_marks)
+  catalog = Catalog(trunk_of_merges(), List.filled_by(1000, fixed_on_a_branch), :latest_marks)
   report = catalog.report("t{size}")
   path = catalog.explain("t{size}", "1").path
   time = Clock.monotonic() - start
@@ -39,7 +40,5 @@ fn main() {
     panic("the path should follow the trunk from the reintroduction")
   }
 
-  if time > 20s {
-    panic("that took too long, even for a slow and busy machine")
-  }
+  check_time(time)
 }

@@ -1,11 +1,12 @@
 // Builds a chain of a million editions with a mark on every fifth one, both ways round. A check
 // that walked the lineage for each fix would take many minutes.
 import editions { Catalog, Edition, Mark, Notice, Policy }
+import ./timing { check_time }
 
 const size = 1_000_000
 
 // Returns the last edition's status and explanation, or the refusal.
-fn outcome(chain: [Edition], policy: Policy, starts_fixed: Bool) -> Text {
+fn last_answer(chain: [Edition], policy: Policy, starts_fixed: Bool) -> Text {
   marks = List.filled_by(size / 5, n => {
     if (n % 2 == 0) == starts_fixed { Mark.fixed("{5 * n}") } else { Mark.introduced("{5 * n}") }
   })
@@ -19,13 +20,11 @@ fn outcome(chain: [Edition], policy: Policy, starts_fixed: Bool) -> Text {
 
 fn check(chain: [Edition], policy: Policy, starts_fixed: Bool, expected: Str) {
   start = Clock.monotonic()
-  found = outcome(chain, policy, starts_fixed)
+  found = last_answer(chain, policy, starts_fixed)
   time = Clock.monotonic() - start
   Console.print("{policy}: {found}, in {time}")
   if found != expected { panic("that isn't the right answer") }
-  if time > 20s {
-    panic("that took too long, even for a slow and busy machine")
-  }
+  check_time(time)
 }
 
 fn main() {

@@ -1,12 +1,13 @@
 // Signs off each of 1,000 notices in a lineage of 100,000 editions, under every policy. It
 // also puts many sign-offs on one notice.
 import editions { Catalog, Edition, Notice, Policy }
+import ./timing { check_time }
 
 const size = 100_000
 const notice_count = 1000
 
 // A line that starts by merging "bad" and "good", and in which every tenth edition is a merge.
-fn lineage() -> List<Edition> {
+fn disputed_line() -> List<Edition> {
   line = List.filled_by(size, at => {
     var parents: List<Text> = if at == 0 { ["bad", "good"] } else { ["e{at - 1}"] }
     if at > 0 and at % 10 == 0 { parents.push("e{at - 7}") }
@@ -17,7 +18,7 @@ fn lineage() -> List<Edition> {
 }
 
 // Each would be flagged all down the line. Their sign-offs are spread evenly along it.
-fn notice(number: Int) -> Notice {
+fn signed_notice(number: Int) -> Notice {
   Notice {
     id: "{number}",
     marks: [:introduced("bad"), :fixed("good")],
@@ -32,27 +33,25 @@ fn check_alone(label: Str, declared: [Edition], signed: Notice) {
   time = Clock.monotonic() - start
   Console.print("{signed.signed_off.size} sign-offs {label}, in {time}")
   if not catalog.verdict("e{size - 1}", "0").signed_off { panic("the end should be signed off") }
-  if time > 20s {
-    panic("that took too long, even for a slow and busy machine")
-  }
+  check_time(time)
 }
 
 fn main() {
-  declared = lineage()
+  declared = disputed_line()
 
   // The oldest covers the rest, so they should cost next to nothing, in any order.
   everywhere = List.filled_by(size, at => "e{at}").reversed()
-  check_alone("along the line", declared, Notice { ..notice(0), signed_off: everywhere })
+  check_alone("along the line", declared, Notice { ..signed_notice(0), signed_off: everywhere })
 
   // Each of these takes its own passes.
   branches = List.filled_by(1000, n => Edition { name: "b{n}", parents: ["e{n * size / 1000}"] })
   apart = branches.map(branch => branch.name) + ["e{size - 1}"]
   check_alone("that don't cover each other", declared + branches, Notice {
-    ..notice(0),
+    ..signed_notice(0),
     signed_off: apart,
   })
 
-  notices = List.filled_by(notice_count, notice)
+  notices = List.filled_by(notice_count, signed_notice)
   for policy in Policy.all {
     start = Clock.monotonic()
     catalog = Catalog(declared, notices, policy)
@@ -66,8 +65,6 @@ fn main() {
     }
 
     if not newest.is_empty() { panic("nothing should be flagged at the end") }
-    if time > 20s {
-      panic("that took too long, even for a slow and busy machine")
-    }
+    check_time(time)
   }
 }
