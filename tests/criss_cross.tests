@@ -68,3 +68,11 @@ test "a workaround that stops working at such a merge isn't offered, and is flag
   expect catalog.report("z2").affecting[0].workarounds.is_empty()
   expect catalog.report("z2").flags == [Flag { notice: "leak", workaround: "clamp", verdict }]
 }
+
+test "a doubt that a mark has settled comes back by a merge with the doubted edition" {
+  editions = criss_cross() + [edition("d", ["z"]), edition("e", ["d"]), edition("v", ["z", "e"])]
+  catalog = with_leak(editions, crossed_marks() + [Mark.fixed("d")], :latest_marks)
+  expect judged(catalog, each("d", "e")) == "fixed"
+  expect judged(catalog, "v") == "fixed, depends, in doubt: flagged"
+  expect why(catalog, "v") == "fixed at d -> e -> v"
+}

@@ -1,8 +1,8 @@
-import editions { Catalog, FreeEdition, Mark, Notice }
-import ./samples { family, with_leak }
+import editions { Catalog, FreeEdition, Mark, Notice, Policy }
+import ./samples { edition, family, judged, releases, why, with_leak }
 
-fn free(edition: Str, steps: Size, depends_on_policy: Bool = false) -> FreeEdition {
-  FreeEdition { edition, steps, depends_on_policy }
+fn free(name: Str, steps: Size, depends_on_policy: Bool = false) -> FreeEdition {
+  FreeEdition { edition: name, steps, depends_on_policy }
 }
 
 test "all the nearest are found, and none that's further" {
@@ -45,4 +45,21 @@ test "a misspelled name is refused, even where there are no descendants" {
   catalog = with_leak(family(), [:introduced("1.0")])
   expect catalog.nearest_free("9", ["leak"]) fails :unknown_edition("9")
   expect catalog.nearest_free("3.1", ["leak", "drip"]) fails :unknown_notice("drip")
+}
+
+// README.md warns of this.
+test "a policy can free an edition though nobody fixed the problem" {
+  marks: List<Mark> = [:introduced("2.0")]
+  catalog = with_leak(releases(), marks, :all_parents)
+  expect catalog.nearest_free("2.0", ["leak"]) == [free("3.0", 1, depends_on_policy: true)]
+  expect why(catalog, "3.0") == "absent from 1.0 -> 1.1 -> 1.2 -> 3.0 (parents disagree)"
+  expect with_leak(releases(), marks, :any_parent).nearest_free("2.0", ["leak"]).is_empty()
+}
+
+test "a parent that's listed twice makes no dispute, and no second answer" {
+  editions = [edition("a"), edition("b", ["a", "a"]), edition("c", ["b"])]
+  catalog = with_leak(editions, [:introduced("a"), :fixed("c")], each(Policy.all))
+  expect why(catalog, "b") == "introduced at a -> b"
+  expect judged(catalog, "b") == "applies"
+  expect catalog.nearest_free("a", ["leak"]) == [free("c", 2)]
 }

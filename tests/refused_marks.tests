@@ -167,3 +167,36 @@ test "a misspelled source is named ahead of the copies that depend on it" {
 
   expect fault_in(family(), marks) == :unknown_edition("13")
 }
+
+// Which of several faults is named.
+
+test "of two fixes that are too early, the first in the list is named" {
+  policy = each(Policy.all)
+  marks: List<Mark> = [:fixed("2.0"), :introduced("3.1"), :fixed("1.1"), :introduced("1.3")]
+  expect outcome(releases(), marks, policy) == too_early("2.0")
+  expect outcome(releases(), [marks[2], marks[1], marks[0], marks[3]], policy) == too_early("1.1")
+}
+
+test "a contradiction outranks an unknown sign-off, an empty copy and an early fix, in that order" {
+  policy = each(Policy.all)
+  marks: List<Mark> = [:fixed("1.1"), :introduced("1.3"), :carried_over("2.0", "1.0")]
+  expect outcome(releases(), marks, policy)
+    == `notice "leak" is carried to "2.0" from "1.0", where it doesn't apply`
+  expect outcome(releases(), marks, policy, signed_off: ["9"])
+    == `notice "leak" names an unknown edition "9"`
+  expect outcome(releases(), marks + [Mark.fixed("1.3")], policy, signed_off: ["9"])
+    == `notice "leak" both begins and ends at "1.3"`
+}
+
+test "a missing introduction ranks below an unknown edition, and above an unknown source" {
+  marks: List<Mark> = [:carried_over("2.0", "8")]
+  expect fault_in(releases(), marks) == :never_introduced
+  expect fault_in(releases(), marks, signed_off: ["9"]) == :unknown_edition("9")
+  expect fault_in(releases(), marks + [Mark.fixed("7")], signed_off: ["9"]) == :unknown_edition("7")
+}
+
+test "of an unknown edition and a contradiction, the first in the list is named" {
+  both: List<Mark> = [:introduced("1.1"), :fixed("1.1")]
+  expect fault_in(releases(), both + [Mark.fixed("9")]) == :contradiction("1.1")
+  expect fault_in(releases(), [Mark.fixed("9")] + both) == :unknown_edition("9")
+}

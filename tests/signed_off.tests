@@ -2,7 +2,7 @@
 import editions {
   Catalog, Edition, Flag, FreeEdition, Mark, Notice, Policy, Report, Verdict, Workaround,
 }
-import ./samples { edition, flagged_editions, judged, releases, why }
+import ./samples { edition, flagged_editions, judged, releases, why, with_leak }
 
 // The releases, and a branch from their merge, which a sign-off on 3.1 doesn't cover.
 fn branched() -> List<Edition> { releases() + [edition("3.0a", ["3.0"])] }
@@ -188,4 +188,41 @@ test "a sign-off still holds when a later mark above it, or another policy, reve
     == "absent, depends, signed off"
   marked = Notice { ..checked, marks: checked.marks + [Mark.fixed("1.2")] }
   expect judged(Catalog(branched(), [marked], :fix_wins), "3.1") == "fixed, depends, signed off"
+}
+
+test "a sign-off covers an edition below those that it doesn't cover" {
+  editions = releases() + [
+    edition("4.0", ["1.3", "3.2"]),
+    edition("4.1", ["4.0"]),
+    edition("5.0", ["3.2", "4.1"]),
+    edition("5.1", ["5.0"]),
+  ]
+
+  catalog = Catalog(editions, [leak()], :first_parent)
+  expect judged(catalog, "4.0") == "fixed, disagree, depends: flagged"
+  expect judged(catalog, "4.1") == "fixed, depends: flagged"
+  expect judged(catalog, "5.0") == "applies, disagree, depends: flagged"
+  expect judged(catalog, "5.1") == "applies, depends, signed off"
+}
+
+test "to a sign-off, absent and fixed are the same" {
+  editions = [
+    edition("r"),
+    edition("a", ["r"]),
+    edition("f", ["a"]),
+    edition("m", ["r", "a", "f"]),
+    edition("m2", ["m"]),
+    edition("n", ["m2", "f"]),
+  ]
+
+  marks: List<Mark> = [:introduced("a"), :fixed("f")]
+  unsigned = with_leak(editions, marks, :first_parent)
+  expect judged(unsigned, "m") == "absent, disagree, depends: flagged"
+  expect judged(unsigned, "m2") == "absent, depends: flagged"
+  expect judged(unsigned, "n") == "fixed, depends: flagged"
+
+  signed = with_leak(editions, marks, :first_parent, signed_off: ["m2"])
+  expect judged(signed, "m") == "absent, disagree, depends: flagged"
+  expect judged(signed, "m2") == "absent, depends, signed off"
+  expect judged(signed, "n") == "fixed, depends, signed off"
 }
