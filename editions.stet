@@ -7,7 +7,7 @@ pub module
 must only panic explicitly
 
 import ./descent
-import ./entry { Entry, is_in_doubt, is_true_of_notice }
+import ./entry { Entry, is_true_of_notice }
 import ./lineage { Lineage, Position, is_true_of_editions }
 import ./refusal
 import ./rules
@@ -181,7 +181,7 @@ pub fn Catalog.report(self, edition: Str) -> Report fails Refusal {
     every id, entry in @entries {
       verdict = entry.track.verdicts[@lineage.position(edition)]
       (verdict.status != :applies or result.affecting.any(finding => finding.notice == id))
-        and (not is_in_doubt(verdict) or result.flags.has(Flag { notice: id, verdict }))
+        and (not rules.is_flag_due(verdict) or result.flags.has(Flag { notice: id, verdict }))
     }
   }
 
@@ -288,7 +288,7 @@ pub fn Catalog.nearest_free(self, edition: Str, notices: [Text]) -> List<FreeEdi
           and steps[at] == found.steps
           and found.steps > 0
           and @is_free(at, notices)
-          and found.depends_on_policy == @rests_on_policy(at, notices)
+          and found.depends_on_policy == @depends_on_policy(at, notices)
       }
     }
   }
@@ -313,26 +313,26 @@ pub fn Catalog.nearest_free(self, edition: Str, notices: [Text]) -> List<FreeEdi
   }
 
   steps = descent.steps_from(@lineage, @lineage.position(edition))
-  var is_free = List.filled(steps.size, true), is_doubtful = List.filled(steps.size, false)
+  var is_free = List.filled(steps.size, true), depends_on_policy = List.filled(steps.size, false)
   for done, id in notices {
-    invariant is_free.size == steps.size and is_doubtful.size == steps.size
+    invariant is_free.size == steps.size and depends_on_policy.size == steps.size
     invariant notices[..done].all(other => @entries.has(other))
     invariant every at in 0..steps.size {
       is_free[at] == @is_free(at, notices[..done])
-        and is_doubtful[at] == @rests_on_policy(at, notices[..done])
+        and depends_on_policy[at] == @depends_on_policy(at, notices[..done])
     }
 
     for at, packed in @entry(id).track.packed {
       verdict = packed.unpack()
       if verdict.applies() { is_free[at] = false }
-      if verdict.depends_on_policy { is_doubtful[at] = true }
+      if verdict.depends_on_policy { depends_on_policy[at] = true }
     }
   }
 
   descent.nearest(steps, is_free).map(at => FreeEdition {
     edition: @lineage.names[at],
     steps: steps[at] else panic("only descendants are nearest"),
-    depends_on_policy: is_doubtful[at],
+    depends_on_policy: depends_on_policy[at],
   })
 }
 
@@ -412,7 +412,7 @@ spec fn Catalog.is_free(self, at: Int, notices: [Text]) -> Bool {
   }
 }
 
-spec fn Catalog.rests_on_policy(self, at: Int, notices: [Text]) -> Bool {
+spec fn Catalog.depends_on_policy(self, at: Int, notices: [Text]) -> Bool {
   any id in notices {
     @entries.get(id) is some(entry)
       and entry.track.verdicts.get(at) is some(verdict)

@@ -2,7 +2,7 @@
 import ./faults { is_true_of }
 import ./lineage { Lineage, Position }
 import ./refusal { Refusal }
-import ./rules { Mark, Policy, Verdict }
+import ./rules { Mark, Policy, Verdict, is_flag_due }
 import ./sign_offs { follows_sign_offs, is_true_of_sign_offs }
 import ./track { Track }
 
@@ -114,7 +114,7 @@ pub fn Entry.advice(self, at: Position) -> List<Advice> {
 pub fn Entry.flags(self, at: Position) -> List<Flag> {
   proved require at < @track.verdicts.size
   claim result == @due_flags(at)
-  claim if is_in_doubt(@track.verdicts[at]) {
+  claim if is_flag_due(@track.verdicts[at]) {
     result.has(Flag { notice: @notice.id, verdict: @track.verdicts[at] })
   }
 
@@ -216,23 +216,14 @@ pub proof fn Entry.advice_is_due_where_it_works(self, index: Size, at: Position)
 // The notice's flag and then, if it applies, those of the workarounds that have marks.
 pub spec fn Entry.due_flags(self, at: Position) -> [Flag] {
   verdict = @track.verdicts[at]
-  own: [Flag] = if is_in_doubt(verdict) { [Flag { notice: @notice.id, verdict }] } else { [] }
+  own: [Flag] = if is_flag_due(verdict) { [Flag { notice: @notice.id, verdict }] } else { [] }
   if verdict.status != :applies { return own }
   own
     + range_list(0, @own_tracks.size)
-      .filter(index => @own_tracks[index] is some(marked) and is_in_doubt(marked.verdicts[at]))
+      .filter(index => @own_tracks[index] is some(marked) and is_flag_due(marked.verdicts[at]))
       .map(index => Flag {
         notice: @notice.id,
         workaround: @notice.workarounds[index].id,
         verdict: (@own_tracks[index] else @track).verdicts[at],
       })
-}
-
-pub spec fn is_in_doubt(verdict: Verdict) -> Bool {
-  if verdict.signed_off { return verdict.parents_disagree }
-  if verdict.by_latest_marks {
-    return verdict.parents_disagree or verdict.contested or verdict.fix_in_doubt
-  }
-
-  verdict.parents_disagree or verdict.depends_on_policy
 }

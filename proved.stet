@@ -6,8 +6,8 @@ import ./faults { are_sound, has_origin, is_introduced_below, is_on, is_true_of 
 import ./lineage { Lineage, Position, descent_is_transitive }
 import ./origin { origin_passes_on }
 import ./rules {
-  Mark, Policy, Verdict, follows_rules, same_but_for_sign_off, some_parent_is_alike,
-  status_comes_from_parents, verdict_shows_what_stands,
+  Mark, Policy, Verdict, follows_rules, is_flag_due_sign_offs_aside, same_but_for_sign_off,
+  some_parent_is_alike, status_comes_from_parents, verdict_shows_what_stands,
 }
 import ./sign_offs { covers, follows_sign_offs, is_covered, twins_are_covered_alike }
 import ./standing {
@@ -125,7 +125,7 @@ pub proof fn no_policy_decides_unnoticed(
 
 // Nobody is sent to check a verdict for nothing. It says that it depends on the policy exactly
 // where the most and the least cautious policies differ on whether the notice applies.
-pub proof fn no_verdict_is_doubted_needlessly(
+pub proof fn no_verdict_depends_on_policy_needlessly(
   lineage: Lineage,
   marks: Map<Position, Mark>,
   policy: Policy,
@@ -143,7 +143,7 @@ pub proof fn no_verdict_is_doubted_needlessly(
   prove every parent in lineage.parents[at] {
     lies_between(verdicts[parent], most[parent], least[parent])
   } by {
-    no_verdict_is_doubted_needlessly(lineage, marks, policy, verdicts, most, least, parent)
+    no_verdict_depends_on_policy_needlessly(lineage, marks, policy, verdicts, most, least, parent)
   }
 
   status_comes_from_parents(lineage, marks, verdicts, at)
@@ -434,6 +434,20 @@ pub proof fn a_sign_off_reaches_only_descendants(
   }
 }
 
+// The rule for flags reads the policy from the verdict, so no verdict may misreport it.
+pub proof fn every_verdict_knows_its_policy(lineage: Lineage, policy: Policy, entry: Entry) {
+  require entry.is_for(lineage, policy)
+  claim every verdict in entry.track.verdicts {
+    verdict.by_latest_marks == (policy == :latest_marks)
+  }
+
+  claim every slot in entry.own_tracks {
+    if slot is some(own) {
+      every verdict in own.verdicts { verdict.by_latest_marks == (policy == :latest_marks) }
+    }
+  }
+}
+
 // Nobody is asked again about an edition that a sign-off covers, unless its own parents
 // disagree. No other flag is lost, on the notice or on a workaround that has marks.
 pub proof fn a_sign_off_hides_only_what_it_covers(
@@ -452,12 +466,12 @@ pub proof fn a_sign_off_hides_only_what_it_covers(
     ) {
       verdict.parents_disagree
     } else {
-      needs_a_look(verdict, policy)
+      is_flag_due_sign_offs_aside(verdict)
     }
 
   claim every slot in entry.own_tracks {
     if slot is some(own) {
-      own.verdicts[at].is_flagged() == needs_a_look(own.verdicts[at], policy)
+      own.verdicts[at].is_flagged() == is_flag_due_sign_offs_aside(own.verdicts[at])
     }
   }
 }
@@ -474,7 +488,7 @@ pub proof fn a_sign_off_vouches_only_for_what_was_checked(
 
   spec verdicts = entry.track.verdicts
 
-  claim if needs_a_look(verdicts[at], policy) and not verdicts[at].is_flagged() {
+  claim if is_flag_due_sign_offs_aside(verdicts[at]) and not verdicts[at].is_flagged() {
     any checked, name in lineage.names {
       entry.notice.signed_off.has(name)
         and lineage.is_at_or_below(at, checked)
@@ -488,15 +502,6 @@ pub proof fn a_sign_off_vouches_only_for_what_was_checked(
 
 spec fn is_in_history(lineage: Lineage, mark: Mark, at: Int) -> Bool {
   any above, name in lineage.names { is_on(mark, name) and lineage.is_at_or_below(at, above) }
-}
-
-spec fn needs_a_look(verdict: Verdict, policy: Policy) -> Bool {
-  verdict.parents_disagree
-    or if policy == :latest_marks {
-      verdict.contested or verdict.fix_in_doubt
-    } else {
-      verdict.depends_on_policy
-    }
 }
 
 // Whether a line of descent of exactly this many steps leads from start down to an edition.

@@ -52,6 +52,8 @@ pub fn Verdict.applies(self) -> Bool { @status == :applies }
 // Whether a person should take a look, whichever way it came out. An edition whose own parents
 // disagree is always flagged, even where the notice is signed off.
 pub fn Verdict.is_flagged(self) -> Bool {
+  claim result == is_flag_due(self)
+
   is_unsettled = if @by_latest_marks { @contested or @fix_in_doubt } else { @depends_on_policy }
   @parents_disagree or (is_unsettled and not @signed_off)
 }
@@ -218,6 +220,18 @@ pub spec fn is_right(
   is_overruled = (policy == :all_parents and disagree) or (policy == :fix_wins and some_fixed)
   if some_apply and not is_overruled { return verdict.status == :applies }
   verdict.status == if some_fixed { :fixed } else { :absent }
+}
+
+// Whether a verdict has to be flagged. Every claim about flags goes by this.
+pub spec fn is_flag_due(verdict: Verdict) -> Bool {
+  if verdict.parents_disagree { return true }
+  if verdict.signed_off { return false }
+  if verdict.by_latest_marks { return verdict.contested or verdict.fix_in_doubt }
+  verdict.depends_on_policy
+}
+
+pub spec fn is_flag_due_sign_offs_aside(verdict: Verdict) -> Bool {
+  is_flag_due(Verdict { ..verdict, signed_off: false })
 }
 
 pub spec fn same_but_for_sign_off(verdict: Verdict, other: Verdict) -> Bool {

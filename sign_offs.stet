@@ -6,7 +6,7 @@ import ./lineage {
   Lineage, Position, are_twins, descent_is_transitive, twins_have_the_same_ancestors,
 }
 import ./refusal { Fault }
-import ./rules { Mark, Verdict }
+import ./rules { Mark, Verdict, is_flag_due_sign_offs_aside }
 
 pub fn locate(lineage: Lineage, signed_off: [Text]) -> List<Position> fails Fault {
   claim if fails fault { is_true_of_sign_offs(fault, lineage, signed_off) }
@@ -165,11 +165,7 @@ spec fn applies_at(verdicts: [Verdict], at: Int) -> Bool {
   0 <= at < verdicts.size and verdicts[at].status == :applies
 }
 
+// No sign-off lifts the flag of an edition whose own parents disagree.
 spec fn has_flag_to_lift(verdict: Verdict) -> Bool {
-  if verdict.parents_disagree { return false }
-  if verdict.by_latest_marks {
-    verdict.contested or verdict.fix_in_doubt
-  } else {
-    verdict.depends_on_policy
-  }
+  is_flag_due_sign_offs_aside(verdict) and not verdict.parents_disagree
 }

@@ -2,8 +2,8 @@
 // no policy looks at sign-offs.
 part of rules
 
-// A problem has to come from a parent, and where no doubt does, every policy takes the parents'
-// word.
+// A problem has to come from a parent, and where a verdict doesn't depend on the policy, every
+// policy takes the parents' word.
 pub proof fn status_comes_from_parents(
   lineage: Lineage,
   marks: Map<Position, Mark>,

@@ -1,7 +1,8 @@
 // How the marks above and below an edition can be told from its parents.
 part of track
 
-// A mark leaves a trace in every verdict below it, whatever the policy: a status or a doubt.
+// A mark leaves a trace in every verdict below it, whatever the policy: a status, or
+// `depends_on_policy`.
 pub proof fn every_mark_leaves_a_trace(
   lineage: Lineage,
   marks: [Mark],

@@ -82,10 +82,10 @@ fn World.disagree(self, marks: [Mark], at: Int, policy: Policy) -> Bool {
   0 < @parents[at].count(parent => @applies(marks, parent, policy)) < @parents[at].size
 }
 
-fn World.doubts_fix(self, marks: [Mark], at: Int) -> Bool {
+fn World.has_fix_in_doubt(self, marks: [Mark], at: Int) -> Bool {
   if @mark(marks, at) is not none or @status(marks, at, :latest_marks) != :fixed { return false }
   @parents[at].all(parent => @applies(marks, parent, :latest_marks))
-    or @parents[at].any(parent => @doubts_fix(marks, parent))
+    or @parents[at].any(parent => @has_fix_in_doubt(marks, parent))
 }
 
 fn World.verdict(self, marks: [Mark], at: Int, policy: Policy) -> Verdict {
@@ -98,7 +98,7 @@ fn World.verdict(self, marks: [Mark], at: Int, policy: Policy) -> Verdict {
     contested: policy == :latest_marks
       and @standing(marks, at, :applies).size > 0
       and @standing(marks, at, :fixed).size > 0,
-    fix_in_doubt: policy == :latest_marks and @doubts_fix(marks, at),
+    fix_in_doubt: policy == :latest_marks and @has_fix_in_doubt(marks, at),
     by_latest_marks: policy == :latest_marks,
   }
 }
@@ -124,11 +124,11 @@ pub fn World.notice_verdict(self, notice: Notice, at: Int, policy: Policy) -> Ve
     notice.signed_off.has(@names[other]) and @covers(notice.marks, other, at, policy)
   })
 
-  signed_off = is_covered and needs_a_look(verdict, policy) and not verdict.parents_disagree
+  signed_off = is_covered and calls_for_flag(verdict, policy) and not verdict.parents_disagree
   Verdict { ..verdict, signed_off }
 }
 
-fn needs_a_look(verdict: Verdict, policy: Policy) -> Bool {
+fn calls_for_flag(verdict: Verdict, policy: Policy) -> Bool {
   verdict.parents_disagree
     or if policy == :latest_marks {
       verdict.contested or verdict.fix_in_doubt
@@ -163,7 +163,7 @@ pub fn World.report(self, at: Int, policy: Policy) -> Report {
     affecting.push(Finding { notice: notice.id, summary: notice.summary, verdict, workarounds })
   }
 
-  flags.retain(flag => needs_a_look(flag.verdict, policy) and not flag.verdict.signed_off)
+  flags.retain(flag => calls_for_flag(flag.verdict, policy) and not flag.verdict.signed_off)
   Report { affecting, flags }
 }
 
