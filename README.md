@@ -322,3 +322,14 @@ the rules below hold whenever it doesn't.
 
 **Checked at run time,** with a panic if one broke: that a cycle which `graph` reports is real, and
 that a lineage has at most 2^30 editions and 2^30 links to parents.
+
+## Changing the package
+
+A program that imports this package proves its claims again when it's released. It doesn't get the
+proofs saved in proofs/found/, and its prover gives up sooner than `stet prove --thorough` does. So
+a claim can be proved here and still stop a caller's release. The proof steps marked "Keep this step
+for callers" spell out facts that the prover would otherwise take too long to find. They have to
+stay even if the proofs here pass without them.
+
+After you change one of them, a claim, or the code that a claim is about, run `slow/callers.sh`. It
+takes a minute or two, and proves every claim as a caller has to.

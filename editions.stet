@@ -177,17 +177,12 @@ pub fn Catalog.report(self, edition: Str) -> Report fails Refusal {
     }
   }
 
-  claim if succeeds {
-    every id, entry in @entries {
-      verdict = entry.track.verdicts[@lineage.position(edition)]
-      (verdict.status != :applies or result.affecting.any(finding => finding.notice == id))
-        and (not rules.is_flag_due(verdict) or result.flags.has(Flag { notice: id, verdict }))
-    }
-  }
-
   at = @lineage.position(edition)
   var report = Report { affecting: [], flags: [] }
   for id, entry in @entries {
+    invariant report.flags
+      == @entries.values()[..@entries.size - _rest.size()].flat_map(done => done.due_flags(at))
+
     verdict = entry.track.verdict(at)
     report.flags.append(entry.flags(at))
     if verdict.applies() {
@@ -252,12 +247,7 @@ pub fn Catalog.explain_workaround(self, edition: Str, notice: Str, workaround: S
     entry = @entries[notice]
     any index, other in entry.notice.workarounds {
       other.id == workaround
-        and explains(
-          result,
-          @lineage,
-          entry.own_tracks[index] else entry.track,
-          @lineage.position(edition),
-        )
+        and explains(result, @lineage, entry.due_track(index), @lineage.position(edition))
     }
   }
 
@@ -266,8 +256,24 @@ pub fn Catalog.explain_workaround(self, edition: Str, notice: Str, workaround: S
   index = entry.notice.workarounds.find_where(other => other.id == workaround)
     else fail :unknown_workaround(notice, workaround)
   proof entry.advice_is_due_where_it_works(index, at)
+  proof @reports_what_applies(edition, notice)
   if not entry.track.verdict(at).applies() { return @explanation(entry.track, at) }
   @explanation(entry.workaround_track(index), at)
+}
+
+// A notice that applies has a finding in the report.
+proof fn Catalog.reports_what_applies(self, edition: Str, notice: Str) {
+  require @lineage.names.has(edition) and @entries.has(notice)
+  claim if @entries[notice].track.verdicts[@lineage.position(edition)].status == :applies {
+    any finding in @report(edition).affecting { finding.notice == notice }
+  }
+
+  spec at = @lineage.position(edition)
+  spec kept = @entries.values().filter(entry => entry.track.verdicts[at].status == :applies)
+  prove @entries.values().has(@entries[notice])
+  if kept.find(@entries[notice]) is some(place) {
+    prove @report(edition).affecting.map(finding => finding.notice)[place] == notice
+  }
 }
 
 // Finds the descendants that none of these notices affects, and returns all those that are the

@@ -61,7 +61,7 @@ pub fn Entry.new(lineage: Lineage, notice: Notice, policy: Policy) -> Entry fail
       any earlier in 0..done { notice.workarounds[earlier].id == id }
     }
 
-    // Without this, only a long search finds the proof, and a caller's release doesn't make one.
+    // Keep this step for callers: see "Changing the package" in README.md.
     invariant own_tracks.size == done and every index, slot in own_tracks {
       is_own_track(slot, lineage, notice.workarounds[index], policy)
     }
@@ -92,11 +92,6 @@ pub fn Entry.workaround_track(self, index: Size) -> read Track {
 pub fn Entry.advice(self, at: Position) -> List<Advice> {
   proved require at < @track.verdicts.size
   claim result == @due_advice(at)
-  claim every advice in result { @is_sound(advice, at) }
-  claim every index, workaround in @notice.workarounds {
-    (@own_tracks[index] else @track).verdicts[at].status != :applies
-      or result.any(advice => advice.workaround == workaround.id)
-  }
 
   var found = List<Advice>()
   for index, workaround in @notice.workarounds {
@@ -114,9 +109,6 @@ pub fn Entry.advice(self, at: Position) -> List<Advice> {
 pub fn Entry.flags(self, at: Position) -> List<Flag> {
   proved require at < @track.verdicts.size
   claim result == @due_flags(at)
-  claim if is_flag_due(@track.verdicts[at]) {
-    result.has(Flag { notice: @notice.id, verdict: @track.verdicts[at] })
-  }
 
   var found = List<Flag>()
   verdict = @track.verdict(at)
@@ -176,38 +168,31 @@ spec fn is_own_track(
   }
 }
 
-// Whether the advice is one of this notice's workarounds, and works at the edition.
-pub spec fn Entry.is_sound(self, advice: Advice, at: Position) -> Bool {
-  advice.verdict.status == :applies and any index, workaround in @notice.workarounds {
-    advice.workaround == workaround.id
-      and advice.text == workaround.text
-      and (@own_tracks[index] else @track).verdicts.get(at) == advice.verdict
-  }
-}
+// The track that a workaround goes by: its own if it has marks, and otherwise its notice's.
+pub spec fn Entry.due_track(self, index: Size) -> Track { @own_tracks[index] else @track }
 
 // Each workaround that applies to the edition, once, in the order that they were given.
 pub spec fn Entry.due_advice(self, at: Position) -> [Advice] {
   range_list(0, @own_tracks.size)
-    .filter(index => (@own_tracks[index] else @track).verdicts[at].status == :applies)
+    .filter(index => @due_track(index).verdicts[at].status == :applies)
     .map(index => Advice {
       workaround: @notice.workarounds[index].id,
       text: @notice.workarounds[index].text,
-      verdict: (@own_tracks[index] else @track).verdicts[at],
+      verdict: @due_track(index).verdicts[at],
     })
 }
 
 // No other workaround has the same id, so this one's own verdict says whether that id is advised.
 pub proof fn Entry.advice_is_due_where_it_works(self, index: Size, at: Position) {
   require index < @own_tracks.size and at < @track.verdicts.size
-  claim ((@own_tracks[index] else @track).verdicts[at].status == :applies)
+  claim (@due_track(index).verdicts[at].status == :applies)
     == any advice in @due_advice(at) { advice.workaround == @notice.workarounds[index].id }
 
-  // Naming the index that the filter keeps spares a long search, which a caller's proof won't make.
+  // Keep this step for callers: see "Changing the package" in README.md.
   spec indexes = range_list(0, @own_tracks.size)
-  spec kept =
-    indexes.filter(other => (@own_tracks[other] else @track).verdicts[at].status == :applies)
+  spec kept = indexes.filter(other => @due_track(other).verdicts[at].status == :applies)
   prove indexes[index] == index
-  prove kept.has(index) == ((@own_tracks[index] else @track).verdicts[at].status == :applies)
+  prove kept.has(index) == (@due_track(index).verdicts[at].status == :applies)
   if kept.find(index) is some(place) {
     prove @due_advice(at)[place].workaround == @notice.workarounds[index].id
   }
@@ -224,6 +209,6 @@ pub spec fn Entry.due_flags(self, at: Position) -> [Flag] {
       .map(index => Flag {
         notice: @notice.id,
         workaround: @notice.workarounds[index].id,
-        verdict: (@own_tracks[index] else @track).verdicts[at],
+        verdict: @due_track(index).verdicts[at],
       })
 }

@@ -81,7 +81,7 @@ pub fn spread(lineage: Lineage, marks: Map<Position, Mark>, policy: Policy) -> L
   var verdicts = List<Verdict>()
   verdicts.reserve(lineage.parents.size)
   for at, parents in lineage.parents {
-    // Said here, since finding it takes a long search.
+    // Keep this step for callers: see "Changing the package" in README.md.
     invariant verdicts.size == at and every done, verdict in verdicts {
       is_right(
         verdict,
