@@ -15,7 +15,8 @@ pub type Mark =
 // A notice is absent where an edition inherits neither the problem nor a fix for it.
 pub type Status = applies | fixed | absent
 
-// Decides an edition when a notice applies to some of its parents and not to others.
+// Decides an edition that has no mark of its own. The first four go by its parents, and only differ
+// where a notice applies to some of those and not to others. The last goes by the standing marks.
 pub type Policy =
   // It applies. This is the cautious choice.
   | any_parent
@@ -71,73 +72,63 @@ pub fn Mark.status(self) -> Status {
   }
 }
 
-// Returns a verdict for each edition, by its position.
+// Returns a verdict for each edition, by its position. There are two ways to decide them.
 pub fn spread(lineage: Lineage, marks: Map<Position, Mark>, policy: Policy) -> List<Verdict> {
   proved require every at, _ in marks { at < lineage.parents.size }
   claim follows_rules(lineage, marks, policy, result)
   claim every verdict in result { not verdict.signed_off }
 
-  standings = if policy == :latest_marks { survey(lineage, marks) } else { List<Standing>() }
+  if policy == :latest_marks { return spread_by_standing(lineage, marks) }
+  spread_by_parents(lineage, marks, policy)
+}
+
+// The first way: an edition with no mark takes after its parents.
+fn spread_by_parents(
+  lineage: Lineage,
+  marks: Map<Position, Mark>,
+  policy: Policy,
+) -> List<Verdict> {
+  proved require policy != :latest_marks
+  claim follows_rules(lineage, marks, policy, result)
+  claim every verdict in result { not verdict.signed_off }
+
   var verdicts = List<Verdict>()
   verdicts.reserve(lineage.parents.size)
   for at, parents in lineage.parents {
     // Keep this step for callers: see "Changing the package" in README.md.
-    invariant verdicts.size == at and every done, verdict in verdicts {
-      is_right(
-        verdict,
-        marks.get(done),
-        lineage.parents[done],
-        verdicts,
-        policy,
-        standing_at(lineage, marks, done),
-      )
-    }
+    invariant verdicts.size == at and are_right_so_far(lineage, marks, policy, verdicts)
 
-    standing = if policy == :latest_marks { standings[at] } else { Standing {} }
-    verdicts.push(judge(marks.get(at), parents, verdicts, policy, standing))
+    verdicts.push(judge_by_parents(marks.get(at), parents, verdicts, policy))
   }
 
   verdicts
 }
 
-// Only `latest_marks` looks at what's standing.
-fn judge(
+fn judge_by_parents(
   mark: read Mark?,
   parents: [Position],
   verdicts: [Verdict],
   policy: Policy,
-  standing: Standing,
 ) -> Verdict {
-  proved require every parent in parents { parent < verdicts.size }
-  claim is_right(result, mark, parents, verdicts, policy, standing)
+  proved require policy != :latest_marks and every parent in parents { parent < verdicts.size }
+  claim every standing: Standing { is_right(result, mark, parents, verdicts, policy, standing) }
+  claim never panics
 
   applies_to_some = parents.any(parent => verdicts[parent].applies())
   parents_disagree = applies_to_some and not parents.all(parent => verdicts[parent].applies())
-  by_latest_marks = policy == :latest_marks
   if mark is some(own) {
-    return Verdict {
-      status: own.status(),
-      parents_disagree,
-      depends_on_policy: false,
-      by_latest_marks,
-    }
+    return Verdict { status: own.status(), parents_disagree, depends_on_policy: false }
   }
 
   has_fix = parents.any(parent => verdicts[parent].status == :fixed)
   clear: Status = if has_fix { :fixed } else { :absent }
-  status: Status = if parents_disagree or by_latest_marks {
+  status: Status = if parents_disagree {
     match policy {
       :any_parent => :applies
       :all_parents => clear
       :first_parent => verdicts[parents[0]].status
       :fix_wins => if has_fix { :fixed } else { :applies }
-      :latest_marks => if standing.has_problem {
-        :applies
-      } else if standing.has_fix {
-        :fixed
-      } else {
-        :absent
-      }
+      :latest_marks => panic("this policy doesn't go by the parents")
     }
   } else if applies_to_some {
     :applies
@@ -146,12 +137,68 @@ fn judge(
   }
 
   depends_on_policy = parents_disagree or parents.any(parent => verdicts[parent].depends_on_policy)
-  contested = by_latest_marks and standing.has_problem and standing.has_fix
-  applies_to_all = applies_to_some and not parents_disagree
-  fix_in_doubt = by_latest_marks
-    and status == :fixed
-    and (applies_to_all or parents.any(parent => verdicts[parent].fix_in_doubt))
-  Verdict { status, parents_disagree, depends_on_policy, contested, fix_in_doubt, by_latest_marks }
+  Verdict { status, parents_disagree, depends_on_policy }
+}
+
+// The second way: the marks that stand at an edition give its status. Its parents only matter for
+// the rest of the verdict.
+fn spread_by_standing(lineage: Lineage, marks: Map<Position, Mark>) -> List<Verdict> {
+  proved require every at, _ in marks { at < lineage.parents.size }
+  claim follows_rules(lineage, marks, :latest_marks, result)
+  claim every verdict in result { not verdict.signed_off }
+
+  standings = survey(lineage, marks)
+  var verdicts = List<Verdict>()
+  verdicts.reserve(lineage.parents.size)
+  for at, parents in lineage.parents {
+    // Keep this step for callers: see "Changing the package" in README.md.
+    invariant verdicts.size == at and are_right_so_far(lineage, marks, :latest_marks, verdicts)
+
+    verdicts.push(judge_by_standing(marks.get(at), parents, verdicts, standings[at]))
+  }
+
+  verdicts
+}
+
+fn judge_by_standing(
+  mark: read Mark?,
+  parents: [Position],
+  verdicts: [Verdict],
+  standing: Standing,
+) -> Verdict {
+  proved require every parent in parents { parent < verdicts.size }
+  claim is_right(result, mark, parents, verdicts, :latest_marks, standing)
+
+  applies_to_some = parents.any(parent => verdicts[parent].applies())
+  applies_to_all = applies_to_some and parents.all(parent => verdicts[parent].applies())
+  parents_disagree = applies_to_some and not applies_to_all
+  if mark is some(own) {
+    return Verdict {
+      status: own.status(),
+      parents_disagree,
+      depends_on_policy: false,
+      by_latest_marks: true,
+    }
+  }
+
+  status: Status = if standing.has_problem {
+    :applies
+  } else if standing.has_fix {
+    :fixed
+  } else {
+    :absent
+  }
+
+  Verdict {
+    status,
+    parents_disagree,
+    depends_on_policy: parents_disagree
+      or parents.any(parent => verdicts[parent].depends_on_policy),
+    contested: standing.has_problem and standing.has_fix,
+    fix_in_doubt: status == :fixed
+      and (applies_to_all or parents.any(parent => verdicts[parent].fix_in_doubt)),
+    by_latest_marks: true,
+  }
 }
 
 // The rules as claims state them. They share no helper with the code above.

@@ -2,6 +2,25 @@
 // no policy looks at sign-offs.
 part of rules
 
+// The same as `follows_rules`, for the editions that have a verdict yet.
+spec fn are_right_so_far(
+  lineage: Lineage,
+  marks: Map<Position, Mark>,
+  policy: Policy,
+  verdicts: [Verdict],
+) -> Bool {
+  verdicts.size <= lineage.parents.size and every at, verdict in verdicts {
+    is_right(
+      verdict,
+      marks.get(at),
+      lineage.parents[at],
+      verdicts,
+      policy,
+      standing_at(lineage, marks, at),
+    )
+  }
+}
+
 // A problem has to come from a parent, and where a verdict doesn't depend on the policy, every
 // policy takes the parents' word.
 pub proof fn status_comes_from_parents(
