@@ -1,4 +1,6 @@
 // Which editions are above or below another, and how far below its descendants are.
+part proofs/descent
+
 import ./lineage { Lineage, Position, descent_comes_by_children }
 
 // Says for each edition whether it's one of these, or descends from one.
@@ -24,22 +26,39 @@ pub fn at_or_below(lineage: Lineage, starts: [Position]) -> List<Bool> {
   is_below
 }
 
-// Says for each edition whether it's this one, or one of its ancestors.
-pub fn at_or_above(lineage: Lineage, end: Position) -> List<Bool> {
-  proved require end < lineage.parents.size
+// Says for each edition whether it's one of these, or an ancestor of one.
+pub fn at_or_above(lineage: Lineage, ends: [Position]) -> List<Bool> {
+  proved require every end in ends { end < lineage.parents.size }
   claim result.size == lineage.parents.size
-  claim every at, is_above in result { is_above == lineage.is_at_or_below(end, at) }
+  claim every at, is_above in result {
+    is_above == any end in ends { lineage.is_at_or_below(end, at) }
+  }
+
+  var is_above = List.filled(lineage.parents.size, false)
+  for done, end in ends {
+    invariant every other, is_found in is_above { is_found == ends[..done].has(other) }
+
+    is_above[end] = true
+  }
 
   // Children come last, so one pass backward is enough.
-  var is_above = List.filled(lineage.parents.size, false)
-  for at in reverse 0..end + 1 {
-    // The editions from `at` on are settled.
-    invariant every other in at..is_above.size {
-      is_above[other] == lineage.is_at_or_below(end, other)
+  proof ancestry_comes_by_children(lineage, ends)
+  last = ends.max() else return is_above
+  for at in reverse 0..last + 1 {
+    invariant every other, is_found in is_above {
+      is_found == (ends.has(other) or has_child_above(lineage, ends, other, at))
     }
 
-    proof descent_comes_by_children(lineage, end, at)
-    is_above[at] = at == end or lineage.children[at].any(child => is_above[child])
+    prove is_above[at] == is_at_or_above_any(lineage, ends, at)
+    if not is_above[at] { continue }
+    spec before = is_above
+    for done, parent in lineage.parents[at] {
+      invariant every other, was in before {
+        is_above[other] == (was or lineage.parents[at][..done].has(other))
+      }
+
+      is_above[parent] = true
+    }
   }
 
   is_above

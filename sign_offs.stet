@@ -106,7 +106,7 @@ fn below_unseen_marks(lineage: Lineage, marks: Map<Position, Mark>, start: Posit
   claim result.size == lineage.parents.size
   claim every at, is_below in result { is_below == not has_seen_marks(lineage, marks, start, at) }
 
-  is_seen = descent.at_or_above(lineage, start)
+  is_seen = descent.at_or_above(lineage, [start])
   descent.at_or_below(lineage, marks.keys().filter(at => not is_seen[at]))
 }
 

@@ -150,7 +150,9 @@ pub fn standing_marks(
     every earlier in 0..index { result[earlier] < at }
   }
 
-  // Children come last, so one pass backward is enough.
+  // Children come last, so one pass backward is enough. It finds the ancestors itself, since it has
+  // to visit them anyway to see which are behind a mark. A separate pass by `descent.at_or_above`
+  // made explanations 10 to 20% slower.
   var is_above = List.filled(lineage.parents.size, false)
   var is_behind_a_mark = List.filled(lineage.parents.size, false)
   var found = List<Position>()

@@ -5,7 +5,7 @@ import ./descent
 import ./faults {
   are_sound, is_fixed_at, is_introduced_at, is_introduced_below, is_marked_above, is_on, is_true_of,
 }
-import ./lineage { Lineage, Position, descent_passes_up, descent_starts_at_a_child }
+import ./lineage { Lineage, Position, descent_passes_up }
 import ./origin
 import ./packed { Packed }
 import ./refusal { Fault }
@@ -80,7 +80,7 @@ fn Track.check_fixes(self, lineage: Lineage, marks: [Mark]) fails Fault {
 
   fixes = @first_fixes(lineage, marks)
   if fixes.is_empty() { return }
-  leads = leads_to_introduction(lineage, marks)
+  leads = descent.at_or_above(lineage, introductions(lineage, marks))
   if fixes.first_where(at => leads[at]) is some(at) {
     fail :fixed_before_introduced(lineage.names[at])
   }
@@ -119,43 +119,26 @@ fn is_untouched(verdict: Verdict) -> Bool {
   verdict.status == :absent and not verdict.depends_on_policy
 }
 
-// Says for each edition whether it or a descendant has an `introduced` mark. This takes all the
-// marks, since a track keeps only the first on each edition.
-fn leads_to_introduction(lineage: Lineage, marks: [Mark]) -> List<Bool> fails Fault {
+// Returns the editions that have an `introduced` mark. This takes all the marks, since a track
+// keeps only the first on each edition.
+fn introductions(lineage: Lineage, marks: [Mark]) -> List<Position> fails Fault {
   claim if fails fault { is_true_of(fault, lineage, marks) }
   claim if succeeds {
-    result.size == lineage.names.size
-      and every at, leads in result { leads == is_introduced_at_or_below(lineage, marks, at) }
+    (every at in result { at < lineage.names.size })
+      and every at, name in lineage.names { result.has(at) == is_introduced_at(marks, name) }
   }
 
-  var leads = List.filled(lineage.names.size, false)
+  var found = List<Position>()
   for done, mark in marks {
-    invariant every at, name in lineage.names { leads[at] == is_introduced_at(marks[..done], name) }
-
-    if mark is :introduced(name) { leads[lineage.locate(name)] = true }
-  }
-
-  // Children come last, so one pass backward is enough.
-  proof introductions_come_by_children(lineage, marks)
-  for at in reverse 0..lineage.names.size {
-    invariant every other, name in lineage.names {
-      leads[other]
-        == (is_introduced_at(marks, name) or has_child_leading(lineage, marks, other, at))
+    invariant every at in found { at < lineage.names.size }
+    invariant every at, name in lineage.names {
+      found.has(at) == is_introduced_at(marks[..done], name)
     }
 
-    prove leads[at] == is_introduced_at_or_below(lineage, marks, at)
-    if not leads[at] { continue }
-    spec before = leads
-    for done, parent in lineage.parents[at] {
-      invariant every other, was in before {
-        leads[other] == (was or lineage.parents[at][..done].has(other))
-      }
-
-      leads[parent] = true
-    }
+    if mark is :introduced(name) { found.push(lineage.locate(name)) }
   }
 
-  leads
+  found
 }
 
 // Returns the editions that lead to this one from whatever decided it, oldest first.

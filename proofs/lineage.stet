@@ -75,7 +75,7 @@ pub proof fn descent_passes_up(lineage: Lineage, below: Int, at: Position, paren
   }
 }
 
-pub proof fn descent_starts_at_a_child(lineage: Lineage, below: Int, at: Position) {
+proof fn descent_starts_at_a_child(lineage: Lineage, below: Int, at: Position) {
   claim if below != at and lineage.is_at_or_below(below, at) {
     any child, parents in lineage.parents {
       parents.has(at) and lineage.is_at_or_below(below, child)

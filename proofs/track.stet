@@ -54,44 +54,6 @@ pub proof fn introductions_are_below_parents(lineage: Lineage, marks: [Mark], at
   }
 }
 
-spec fn is_introduced_at_or_below(lineage: Lineage, marks: [Mark], at: Int) -> Bool {
-  any below, name in lineage.names {
-    lineage.is_at_or_below(below, at) and is_introduced_at(marks, name)
-  }
-}
-
-// Whether an edition has a child, at position `from` or later, that leads to an introduction.
-spec fn has_child_leading(lineage: Lineage, marks: [Mark], at: Int, from: Int) -> Bool {
-  any child, parents in lineage.parents {
-    child >= from and parents.has(at) and is_introduced_at_or_below(lineage, marks, child)
-  }
-}
-
-proof fn introductions_come_by_children(lineage: Lineage, marks: [Mark]) {
-  claim every at, name in lineage.names {
-    is_introduced_at_or_below(lineage, marks, at)
-      == (is_introduced_at(marks, name) or has_child_leading(lineage, marks, at, 0))
-  }
-
-  prove every at in 0..lineage.names.size, below in 0..lineage.names.size {
-    if below != at and lineage.is_at_or_below(below, at) {
-      any child, parents in lineage.parents {
-        parents.has(at) and lineage.is_at_or_below(below, child)
-      }
-    }
-  } by {
-    descent_starts_at_a_child(lineage, below, at)
-  }
-
-  prove every child, parents in lineage.parents {
-    every parent in parents, below in 0..lineage.names.size {
-      if lineage.is_at_or_below(below, child) { lineage.is_at_or_below(below, parent) }
-    }
-  } by {
-    descent_passes_up(lineage, below, child, parent)
-  }
-}
-
 // On the way back to a mark that stands there's no other mark, and always a parent to go on by.
 proof fn Track.way_back_is_open(self, lineage: Lineage, at: Position, end: Position) {
   require end < @verdicts.size and @verdicts.size == lineage.parents.size
