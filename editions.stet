@@ -9,6 +9,7 @@ must only panic explicitly
 import ./descent
 import ./entry { Entry, is_true_of_notice }
 import ./lineage { Lineage, Position, is_true_of_editions }
+import ./paths
 import ./refusal
 import ./rules
 import ./track { Track }
@@ -348,14 +349,14 @@ fn Catalog.explanation(self, marked: Track, end: Position) -> Explanation {
   claim explains(result, @lineage, marked, end)
   claim never panics
 
-  path = marked.deciding_path(@lineage, end)
+  path = paths.deciding_path(marked, @lineage, end)
   Explanation {
     verdict: marked.verdict(end),
     mark: marked.marks.get(path[0]),
     path: path.map(at => {
       Step { edition: @lineage.names[at], parents_disagree: marked.verdict(at).parents_disagree }
     }),
-    standing_fixes: marked.contesting_fixes(@lineage, end).map(at => @lineage.names[at]),
+    standing_fixes: paths.contesting_fixes(marked, @lineage, end).map(at => @lineage.names[at]),
   }
 }
 
@@ -386,12 +387,12 @@ spec fn explains(
 ) -> Bool {
   if explanation.verdict != marked.verdicts[end] { return false }
   has_its_fixes = any fixes: List<Position> {
-    marked.are_contesting_fixes(ancestry, fixes, end)
+    paths.are_contesting_fixes(marked, ancestry, fixes, end)
       and explanation.standing_fixes == fixes.map(at => ancestry.names[at])
   }
 
   has_its_fixes and any path: List<Position> {
-    marked.is_deciding_path(ancestry, path, end)
+    paths.is_deciding_path(marked, ancestry, path, end)
       and explanation.mark == marked.marks.get(path[0])
       and explanation.path.size == path.size
       and every index, step in explanation.path {

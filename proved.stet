@@ -5,6 +5,7 @@ import ./entry { Entry }
 import ./faults { are_sound, has_origin, is_introduced_below, is_on, is_true_of }
 import ./lineage { Lineage, Position, descent_is_transitive }
 import ./origin { origin_passes_on }
+import ./paths { is_deciding_path, same_statuses_give_one_path }
 import ./rules {
   Mark, Policy, Verdict, follows_rules, is_flag_due_sign_offs_aside, same_but_for_sign_off,
   some_parent_is_alike, status_comes_from_parents, verdict_shows_what_stands,
@@ -13,9 +14,7 @@ import ./sign_offs { covers, follows_sign_offs, is_covered, twins_are_covered_al
 import ./standing {
   only_ancestors_marks_count, some_successor_stands, standing_at, twins_have_the_same_standing,
 }
-import ./track {
-  Track, every_mark_leaves_a_trace, introductions_are_below_parents, same_statuses_give_one_path,
-}
+import ./track { Track, every_mark_leaves_a_trace, introductions_are_below_parents }
 
 // Adding, changing or removing a mark, such as a fix, changes nothing outside its descendants.
 pub proof fn a_mark_reaches_only_descendants(
@@ -394,8 +393,8 @@ pub proof fn a_sign_off_changes_no_path(
   require follows_rules(lineage, track.marks, policy, track.verdicts) and end < track.verdicts.size
   require follows_rules(lineage, other.marks, policy, other.verdicts)
   require identical(track.marks, other.marks)
-  require track.is_deciding_path(lineage, path, end)
-  require other.is_deciding_path(lineage, other_path, end)
+  require is_deciding_path(track, lineage, path, end)
+  require is_deciding_path(other, lineage, other_path, end)
   claim path == other_path
 
   prove every at, verdict in track.verdicts { verdict.status == other.verdicts[at].status } by {

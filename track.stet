@@ -5,16 +5,14 @@ import ./descent
 import ./faults {
   are_sound, is_fixed_at, is_introduced_at, is_introduced_below, is_marked_above, is_on, is_true_of,
 }
-import ./lineage { Lineage, Position, descent_passes_up }
+import ./lineage { Lineage, Position }
 import ./origin
 import ./packed { Packed }
 import ./refusal { Fault }
 import ./rules {
-  Mark, Policy, Verdict, follows_rules, rules_ignore_sign_offs, some_parent_is_alike, spread,
-  status_comes_from_parents, verdict_shows_what_stands,
+  Mark, Policy, Verdict, follows_rules, rules_ignore_sign_offs, spread, status_comes_from_parents,
 }
 import ./sign_offs { follows_sign_offs, is_true_of_sign_offs }
-import ./standing { standing_marks, stands }
 
 pub type Track {
   pub readonly marks: Map<Position, Mark>,
@@ -141,103 +139,6 @@ fn introductions(lineage: Lineage, marks: [Mark]) -> List<Position> fails Fault 
   found
 }
 
-// Returns the editions that lead to this one from whatever decided it, oldest first.
-pub fn Track.deciding_path(self, lineage: Lineage, end: Position) -> List<Position> {
-  proved require end < @verdicts.size
-  proved require any policy: Policy { follows_rules(lineage, @marks, policy, @verdicts) }
-  claim @is_deciding_path(lineage, result, end)
-  claim every at in result { at <= end }
-  claim terminates
-
-  verdict = @verdict(end)
-  if verdict.by_latest_marks and verdict.status != :absent { return @standing_path(lineage, end) }
-  @inherited_path(lineage, end)
-}
-
-// Goes back to a mark that stands at the edition and has its status. The editions on the way may
-// have another status, where a mark still stood that's superseded by the end.
-fn Track.standing_path(self, lineage: Lineage, end: Position) -> List<Position> {
-  proved require end < @verdicts.size and @verdicts[end].status != :absent
-  proved require follows_rules(lineage, @marks, :latest_marks, @verdicts)
-  claim @is_standing_path(lineage, result, end)
-  claim never panics
-
-  status = @verdict(end).status
-  starts = standing_marks(lineage, @marks, end).filter(at => @verdict(at).status == status)
-  leads_back = descent.at_or_below(lineage, starts)
-  prove every start: Position { starts.has(start) == @may_start(lineage, start, end) }
-  prove every other, leads in leads_back { leads == @leads_back(lineage, other, end) }
-  prove @leads_back(lineage, end, end) by {
-    verdict_shows_what_stands(lineage, @marks, @verdicts, end)
-  }
-
-  var path: List<Position> = [end], at = end
-  while not @marks.has(at) {
-    invariant at <= end and path.size > 0 and path[0] == end and path[path.size - 1] == at
-    invariant lineage.is_at_or_below(end, at) and @leads_back(lineage, at, end)
-    invariant every step in path { step <= end }
-    invariant every step in 1..path.size { @is_step_back(lineage, path[step - 1], path[step], end) }
-    decreases at
-
-    proof @way_back_is_open(lineage, at, end)
-    spec child = at
-    parents = lineage.parents[at]
-    at = parents.first_where(parent => leads_back[parent] and @verdict(parent).status == status)
-      else parents.first_where(parent => leads_back[parent])
-      else panic("a mark that stands is reached through a parent")
-    prove @is_step_back(lineage, child, at, end)
-    proof descent_passes_up(lineage, end, child, at)
-    path.push(at)
-  }
-
-  proof @way_back_is_open(lineage, at, end)
-  path.reversed()
-}
-
-// Goes back through the editions that handed a status down to this one. Where several parents have
-// that status, it takes the one that's listed first.
-fn Track.inherited_path(self, lineage: Lineage, end: Position) -> List<Position> {
-  proved require end < @verdicts.size and not @goes_by_standing(end)
-  proved require any policy: Policy { follows_rules(lineage, @marks, policy, @verdicts) }
-  claim @is_inherited_path(lineage, result, end)
-  claim never panics
-
-  var path: List<Position> = [end], at = end
-  while not @marks.has(at) and not lineage.parents[at].is_empty() {
-    invariant at <= end and path.size > 0 and path[0] == end and path[path.size - 1] == at
-    invariant @verdicts[at].by_latest_marks == @verdicts[end].by_latest_marks
-    invariant every step in path {
-      step <= end and @verdicts[step].status == @verdicts[end].status
-    }
-
-    invariant every step in 1..path.size {
-      lineage.parents[path[step - 1]].has(path[step])
-        and not @marks.has(path[step - 1])
-        and @first_alike(lineage, path[step - 1]) == path[step]
-    }
-
-    decreases at
-
-    proof some_parent_is_alike(lineage, @marks, @verdicts, at)
-    status = @verdict(at).status
-    at = lineage.parents[at].first_where(parent => @verdict(parent).status == status)
-      else panic("an edition with no mark has the status of one of its parents")
-    path.push(at)
-  }
-
-  path.reversed()
-}
-
-// Returns the editions of the fixes that stand at this one, if it's contested.
-pub fn Track.contesting_fixes(self, lineage: Lineage, end: Position) -> List<Position> {
-  proved require end < @verdicts.size and @verdicts.size == lineage.parents.size
-  claim @are_contesting_fixes(lineage, result, end)
-  claim every at in result { at <= end }
-
-  if not @verdict(end).contested { return [] }
-  standing_marks(lineage, @marks, end).filter(at => @marks.get(at) is some(:fixed(_)))
-}
-
 // Where several marks on one edition agree, the first stands for them all.
 fn place(lineage: Lineage, marks: [Mark]) -> Map<Position, Mark> fails Fault {
   claim if succeeds { are_placed(lineage, marks, result) }
@@ -257,98 +158,6 @@ fn place(lineage: Lineage, marks: [Mark]) -> Map<Position, Mark> fails Fault {
 // Whether this is what the rules make of these marks.
 pub spec fn Track.is_for(self, lineage: Lineage, marks: [Mark], policy: Policy) -> Bool {
   are_placed(lineage, marks, @marks) and follows_rules(lineage, @marks, policy, @verdicts)
-}
-
-pub spec fn Track.is_deciding_path(
-  self,
-  lineage: Lineage,
-  path: [Position],
-  end: Position,
-) -> Bool {
-  if @goes_by_standing(end) { return @is_standing_path(lineage, path, end) }
-  @is_inherited_path(lineage, path, end)
-}
-
-spec fn Track.goes_by_standing(self, end: Position) -> Bool {
-  @verdicts[end].by_latest_marks and @verdicts[end].status != :absent
-}
-
-// The path starts at a mark that stands at the end and has its status. From there it goes from
-// parent to child until the end, past no other mark.
-spec fn Track.is_standing_path(self, lineage: Lineage, path: [Position], end: Position) -> Bool {
-  path.size > 0
-    and path[path.size - 1] == end
-    and (every at in path { at <= end })
-    and @may_start(lineage, path[0], end)
-    and every step in 1..path.size { @is_step_back(lineage, path[step], path[step - 1], end) }
-}
-
-spec fn Track.is_step_back(
-  self,
-  lineage: Lineage,
-  at: Position,
-  parent: Position,
-  end: Position,
-) -> Bool {
-  at < lineage.parents.size
-    and lineage.parents[at].has(parent)
-    and not @marks.has(at)
-    and @way_back(lineage, at, end) == parent
-}
-
-spec fn Track.may_start(self, lineage: Lineage, start: Position, end: Position) -> Bool {
-  stands(lineage, @marks, start, end) and @are_alike(start, end)
-}
-
-spec fn Track.are_alike(self, at: Position, end: Position) -> Bool {
-  at < @verdicts.size and end < @verdicts.size and @verdicts[at].status == @verdicts[end].status
-}
-
-spec fn Track.leads_back(self, lineage: Lineage, at: Position, end: Position) -> Bool {
-  any start, _ in @marks {
-    @may_start(lineage, start, end) and lineage.is_at_or_below(at, start)
-  }
-}
-
-// Of the parents that lead back to such a mark, the first with the end's status, or else the first.
-spec fn Track.way_back(self, lineage: Lineage, at: Position, end: Position) -> Position? {
-  parents = lineage.parents[at]
-  parents.first_where(parent => @leads_back(lineage, parent, end) and @are_alike(parent, end))
-    else parents.first_where(parent => @leads_back(lineage, parent, end))
-}
-
-// The path starts at a mark, or at an edition with no parents. From there it goes from parent to
-// child until the end, with the same status all the way and past no other mark. At a merge,
-// it comes through the first parent that has that status.
-spec fn Track.is_inherited_path(self, lineage: Lineage, path: [Position], end: Position) -> Bool {
-  path.size > 0
-    and path[path.size - 1] == end
-    and (every at in path { at <= end and @verdicts[at].status == @verdicts[end].status })
-    and (@marks.has(path[0]) or lineage.parents[path[0]].is_empty())
-    and every step in 1..path.size {
-      lineage.parents[path[step]].has(path[step - 1])
-        and not @marks.has(path[step])
-        and @first_alike(lineage, path[step]) == path[step - 1]
-    }
-}
-
-spec fn Track.first_alike(self, lineage: Lineage, at: Position) -> Position? {
-  lineage.parents[at].first_where(parent => @verdicts[parent].status == @verdicts[at].status)
-}
-
-// Every fix that stands at a contested edition is there once, in order, and nothing else is.
-pub spec fn Track.are_contesting_fixes(
-  self,
-  lineage: Lineage,
-  fixes: [Position],
-  end: Position,
-) -> Bool {
-  if not @verdicts[end].contested { return fixes.size == 0 }
-  (every at in fixes { at <= end })
-    and (every index in 1..fixes.size { fixes[index - 1] < fixes[index] })
-    and every at: Position {
-      fixes.has(at) == (@marks.get(at) is some(:fixed(_)) and stands(lineage, @marks, at, end))
-    }
 }
 
 // No mark is made up or misplaced, and each one that was given takes effect at its edition. Of
