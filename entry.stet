@@ -1,9 +1,10 @@
 // A notice and its workarounds, with the verdicts on them all.
-import ./faults { is_true_of }
+import ./checks { checked_track, is_track_of }
+import ./faults { is_true_of, is_true_of_sign_offs }
 import ./lineage { Lineage, Position }
 import ./refusal { Refusal }
 import ./rules { Mark, Policy, Verdict, is_flag_due }
-import ./sign_offs { follows_sign_offs, is_true_of_sign_offs }
+import ./sign_offs { follows_sign_offs }
 import ./track { Track }
 
 // The marks may come in any order, and at least one has to be `introduced`.
@@ -51,7 +52,7 @@ pub fn Entry.new(lineage: Lineage, notice: Notice, policy: Policy) -> Entry fail
 
   claim if fails refusal { is_true_of_notice(refusal, lineage, notice) }
 
-  track = Track(lineage, notice.marks, policy, notice.signed_off) catch fault {
+  track = checked_track(lineage, notice.marks, policy, notice.signed_off) catch fault {
     fail :bad_notice(notice.id, fault)
   }
 
@@ -73,7 +74,7 @@ pub fn Entry.new(lineage: Lineage, notice: Notice, policy: Policy) -> Entry fail
       continue
     }
 
-    own_tracks.push(Track(lineage, workaround.marks, policy, signed_off: []) catch fault {
+    own_tracks.push(checked_track(lineage, workaround.marks, policy, signed_off: []) catch fault {
       fail :bad_workaround(notice.id, workaround.id, fault)
     })
   }
@@ -149,9 +150,10 @@ pub spec fn Entry.is_for(self, lineage: Lineage, policy: Policy) -> Bool {
     return false
   }
 
-  @track.is_for(lineage, @notice.marks, policy) and every index, workaround in @notice.workarounds {
-    is_own_track(@own_tracks[index], lineage, workaround, policy)
-  }
+  is_track_of(@track, lineage, @notice.marks, policy)
+    and every index, workaround in @notice.workarounds {
+      is_own_track(@own_tracks[index], lineage, workaround, policy)
+    }
 }
 
 spec fn is_own_track(
@@ -162,7 +164,7 @@ spec fn is_own_track(
 ) -> Bool {
   match slot {
     some(own) => workaround.marks.size > 0
-      and own.is_for(lineage, workaround.marks, policy)
+      and is_track_of(own, lineage, workaround.marks, policy)
       and every verdict in own.verdicts { not verdict.signed_off }
     none => workaround.marks.is_empty()
   }

@@ -1,4 +1,4 @@
-// What can be wrong with a list of marks, as claims state it. None of this is run.
+// What can be wrong with a list of marks or sign-offs, as claims state it. None of this is run.
 import ./lineage { Lineage }
 import ./refusal { Fault }
 import ./rules { Mark }
@@ -26,6 +26,11 @@ pub spec fn is_true_of(fault: Fault, lineage: Lineage, marks: [Mark]) -> Bool {
     }
     :own_source(name) => is_copied(marks, name, name)
   }
+}
+
+// Whether a fault's words are true of these sign-offs.
+pub spec fn is_true_of_sign_offs(fault: Fault, lineage: Lineage, signed_off: [Text]) -> Bool {
+  fault is :unknown_edition(name) and signed_off.has(name) and not lineage.names.has(name)
 }
 
 // Whether one of an edition's ancestors has a mark of any kind.

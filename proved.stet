@@ -1,5 +1,6 @@
 // Laws about whole lineages, worded as the harm that must never happen. They hold for any verdicts
 // that follow the rules, as those in a Catalog do. Nothing imports this file.
+import ./checks { every_mark_leaves_a_trace, introductions_are_below_parents, is_track_of }
 import ./descent { are_fewest_steps }
 import ./entry { Entry }
 import ./faults { are_sound, has_origin, is_introduced_below, is_on, is_true_of }
@@ -14,7 +15,7 @@ import ./sign_offs { covers, follows_sign_offs, is_covered, twins_are_covered_al
 import ./standing {
   only_ancestors_marks_count, some_successor_stands, standing_at, twins_have_the_same_standing,
 }
-import ./track { Track, every_mark_leaves_a_trace, introductions_are_below_parents }
+import ./track { Track }
 
 // Adding, changing or removing a mark, such as a fix, changes nothing outside its descendants.
 pub proof fn a_mark_reaches_only_descendants(
@@ -221,7 +222,7 @@ pub proof fn every_problem_has_an_origin(
   track: Track,
   at: Position,
 ) {
-  require are_sound(lineage, marks) and track.is_for(lineage, marks, policy)
+  require are_sound(lineage, marks) and is_track_of(track, lineage, marks, policy)
   require at < track.verdicts.size and track.verdicts[at].status == :applies
   claim has_origin(lineage, marks, at)
   decreases at
@@ -268,7 +269,7 @@ pub proof fn nothing_is_fixed_before_it_began(
   track: Track,
   at: Position,
 ) {
-  require are_sound(lineage, marks) and track.is_for(lineage, marks, policy)
+  require are_sound(lineage, marks) and is_track_of(track, lineage, marks, policy)
   require at < track.verdicts.size and is_introduced_below(lineage, marks, at)
   claim has_had_problem(lineage, track.marks, at)
     or (track.verdicts[at].status == :absent and not track.verdicts[at].depends_on_policy)

@@ -5,21 +5,7 @@ import ./descent
 import ./lineage {
   Lineage, Position, are_twins, descent_is_transitive, twins_have_the_same_ancestors,
 }
-import ./refusal { Fault }
 import ./rules { Mark, Verdict, is_flag_due_sign_offs_aside }
-
-pub fn locate(lineage: Lineage, signed_off: [Text]) -> List<Position> fails Fault {
-  claim if fails fault { is_true_of_sign_offs(fault, lineage, signed_off) }
-  claim if succeeds {
-    result.size == signed_off.size and every index, at in result {
-      at < lineage.names.size and lineage.names[at] == signed_off[index]
-    }
-  }
-
-  var checked = List<Position>()
-  for name in signed_off { checked.push(lineage.locate(name)) }
-  checked
-}
 
 // Lifts the flags at the editions that a sign-off covers, except where an edition's own parents
 // disagree. A verdict with no flag to lift is left as it is.
@@ -110,11 +96,6 @@ fn below_unseen_marks(lineage: Lineage, marks: Map<Position, Mark>, start: Posit
   descent.at_or_below(lineage, marks.keys().filter(at => not is_seen[at]))
 }
 
-// Whether a fault's words are true of these sign-offs.
-pub spec fn is_true_of_sign_offs(fault: Fault, lineage: Lineage, signed_off: [Text]) -> Bool {
-  fault is :unknown_edition(name) and signed_off.has(name) and not lineage.names.has(name)
-}
-
 // Whether the verdicts say `signed_off` exactly where one of these sign-offs lifts a flag.
 pub spec fn follows_sign_offs(
   lineage: Lineage,
@@ -166,6 +147,6 @@ spec fn applies_at(verdicts: [Verdict], at: Int) -> Bool {
 }
 
 // No sign-off lifts the flag of an edition whose own parents disagree.
-spec fn has_flag_to_lift(verdict: Verdict) -> Bool {
+pub spec fn has_flag_to_lift(verdict: Verdict) -> Bool {
   is_flag_due_sign_offs_aside(verdict) and not verdict.parents_disagree
 }

@@ -1,5 +1,5 @@
 // How the marks above and below an edition can be told from its parents.
-part of track
+part of checks
 
 // A mark leaves a trace in every verdict below it, whatever the policy: a status, or
 // `depends_on_policy`.
@@ -9,7 +9,7 @@ pub proof fn every_mark_leaves_a_trace(
   track: Track,
   at: Position,
 ) {
-  require any policy: Policy { track.is_for(lineage, marks, policy) }
+  require any policy: Policy { is_track_of(track, lineage, marks, policy) }
   require at < track.verdicts.size
   claim is_marked_above(lineage, marks, at) == any parent in lineage.parents[at] {
     track.verdicts[parent].status != :absent or track.verdicts[parent].depends_on_policy
