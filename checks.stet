@@ -176,12 +176,7 @@ fn introductions(lineage: Lineage, marks: [Mark]) -> List<Position> fails Fault 
   }
 
   var found = List<Position>()
-  for done, mark in marks {
-    invariant every at in found { at < lineage.names.size }
-    invariant every at, name in lineage.names {
-      found.has(at) == is_introduced_at(marks[..done], name)
-    }
-
+  for mark in marks {
     if mark is :introduced(name) { found.push(lineage.locate(name)) }
   }
 

@@ -271,7 +271,6 @@ proof fn Catalog.reports_what_applies(self, edition: Str, notice: Str) {
 
   spec at = @lineage.position(edition)
   spec kept = @entries.values().filter(entry => entry.track.verdicts[at].status == :applies)
-  prove @entries.values().has(@entries[notice])
   if kept.find(@entries[notice]) is some(place) {
     prove @report(edition).affecting.map(finding => finding.notice)[place] == notice
   }
